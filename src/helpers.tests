@@ -1,5 +1,17 @@
+import ./calendar { Calendar }
 import ./days { Day, Span }
 
 pub fn day(text: Str) -> Day { days.parse_day(text) else panic("a test has a bad date") }
 pub fn span(first: Str, last: Str) -> Span { Span { first: day(first), last: day(last) } }
 pub fn on(text: Str) -> Span { span(text, text) }
+
+pub fn spring_break() -> Span { span("2027-03-08", "2027-03-12") }
+
+// January 11 and 18 and March 8 are Mondays.
+pub fn spring() -> Calendar {
+  Calendar {
+    term: span("2027-01-11", "2027-04-30"),
+    meets_on: [:monday, :wednesday],
+    holidays: [on("2027-01-18"), spring_break()],
+  }
+}

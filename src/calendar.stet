@@ -1,0 +1,126 @@
+// One term's academic calendar, and how to count days in it.
+import ./days { Day, Span, Weekday }
+
+pub data Calendar {
+  term: Span,
+  meets_on: List<Weekday>,
+  weekend: List<Weekday> = [:saturday, :sunday],
+  holidays: List<Span> = [],
+  canceled_classes: List<Span> = [],
+  extra_classes: List<Span> = [],
+}
+
+// The kinds of day that can be counted.
+pub type Kind = any_day | working_day | teaching_day | meeting | weekday(Weekday)
+
+pub fn Calendar.is_holiday(self, day: Int) -> Bool { @holidays.any(span => span.has(day)) }
+fn Calendar.has_extra_class(self, day: Int) -> Bool { @extra_classes.any(span => span.has(day)) }
+
+// A make-up class opens a day of the weekend, but nothing opens a holiday.
+pub fn Calendar.is_open(self, day: Int) -> Bool {
+  claim if result {
+    every holiday in @holidays { day < holiday.first or day > holiday.last }
+  }
+
+  not @is_holiday(day) and (not @weekend.has(days.weekday_of(day)) or @has_extra_class(day))
+}
+
+fn Calendar.is_teaching_day(self, day: Int) -> Bool { @term.has(day) and @is_open(day) }
+
+fn Calendar.is_meeting(self, day: Int) -> Bool {
+  @is_teaching_day(day)
+    and (@meets_on.has(days.weekday_of(day)) or @has_extra_class(day))
+    and not @canceled_classes.any(span => span.has(day))
+}
+
+pub fn Calendar.is_a(self, kind: Kind, day: Int) -> Bool {
+  // Nobody is sent to class outside the term, on a holiday, or when class is canceled.
+  claim if result and kind is :meeting {
+    @term.first <= day <= @term.last
+      and (every off in @holidays { day < off.first or day > off.last })
+      and (every off in @canceled_classes { day < off.first or day > off.last })
+  }
+
+  match kind {
+    :any_day => true
+    :working_day => @is_open(day)
+    :teaching_day => @is_teaching_day(day)
+    :meeting => @is_meeting(day)
+    :weekday(weekday) => days.weekday_of(day) == weekday
+  }
+}
+
+// How many days of this kind there are from `first` to `last`, including both.
+pub spec fn tally(calendar: Calendar, kind: Kind, first: Int, last: Int) -> Int {
+  range_list(first, last + 1)
+    .count(day => days.first_day <= day <= days.last_day and calendar.is_a(kind, day))
+}
+
+// The nth day of this kind in the span, or none if it has fewer.
+pub fn Calendar.nth(self, n: Int, kind: Kind, span: Span) -> Day? {
+  require n >= 1
+  claim if result is some(day) {
+    span.has(day) and @is_a(kind, day) and tally(self, kind, span.first, day) == n
+  } else {
+    tally(self, kind, span.first, span.last) < n
+  }
+
+  var seen = 0
+  for day in span.first..span.last + 1 {
+    invariant seen == tally(self, kind, span.first, day - 1) and seen < n
+
+    if @is_a(kind, day) { seen += 1 }
+    if seen == n { return day }
+  }
+
+  none
+}
+
+// Like `nth`, counting back from the span's end.
+pub fn Calendar.nth_last(self, n: Int, kind: Kind, span: Span) -> Day? {
+  require n >= 1
+  claim if result is some(day) {
+    span.has(day) and @is_a(kind, day) and tally(self, kind, day, span.last) == n
+  } else {
+    tally(self, kind, span.first, span.last) < n
+  }
+
+  var seen = 0
+  for day in reverse span.first..span.last + 1 {
+    invariant seen == tally(self, kind, day, span.last) and seen < n
+
+    if @is_a(kind, day) { seen += 1 }
+    if seen == n { return day }
+  }
+
+  none
+}
+
+// A week starts when the weekend ends, or on Monday if there's no weekend.
+fn Calendar.week_start(self) -> Weekday {
+  for at, weekday in Weekday.all {
+    if not @weekend.has(weekday) and @weekend.has(Weekday.all[(at + 6) % 7]) { return weekday }
+  }
+
+  :monday
+}
+
+// The seven days around this one, or none if they run past the years that a date can have.
+pub fn Calendar.week_of(self, day: Day) -> Span? {
+  first = day - (Int(days.weekday_of(day)) - Int(@week_start())).floor_mod(7)
+  Span { first: try Day.of(first), last: try Day.of(first + 6) }
+}
+
+// The nth week in which the span has a teaching day.
+pub fn Calendar.nth_week(self, n: Int, span: Span) -> Span? {
+  require n >= 1
+
+  var week = try @week_of(try @nth(1, :teaching_day, span))
+  for _ in 1..n {
+    if week.last >= span.last { return none }
+    rest = Span { first: week.last + 1, last: span.last }
+    week = try @week_of(try @nth(1, :teaching_day, rest))
+  }
+
+  week
+}
