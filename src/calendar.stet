@@ -51,23 +51,23 @@ pub fn Calendar.is_a(self, kind: Kind, day: Int) -> Bool {
 }
 
 // How many days of this kind there are from `first` to `last`, including both.
-pub spec fn tally(calendar: Calendar, kind: Kind, first: Int, last: Int) -> Int {
+pub spec fn Calendar.tally(self, kind: Kind, first: Int, last: Int) -> Int {
   range_list(first, last + 1)
-    .count(day => days.first_day <= day <= days.last_day and calendar.is_a(kind, day))
+    .count(day => days.first_day <= day <= days.last_day and @is_a(kind, day))
 }
 
 // The nth day of this kind in the span, or none if it has fewer.
 pub fn Calendar.nth(self, n: Int, kind: Kind, span: Span) -> Day? {
   require n >= 1
   claim if result is some(day) {
-    span.has(day) and @is_a(kind, day) and tally(self, kind, span.first, day) == n
+    span.has(day) and @is_a(kind, day) and @tally(kind, span.first, day) == n
   } else {
-    tally(self, kind, span.first, span.last) < n
+    @tally(kind, span.first, span.last) < n
   }
 
   var seen = 0
   for day in span.first..span.last + 1 {
-    invariant seen == tally(self, kind, span.first, day - 1) and seen < n
+    invariant seen == @tally(kind, span.first, day - 1) and seen < n
 
     if @is_a(kind, day) { seen += 1 }
     if seen == n { return day }
@@ -80,14 +80,14 @@ pub fn Calendar.nth(self, n: Int, kind: Kind, span: Span) -> Day? {
 pub fn Calendar.nth_last(self, n: Int, kind: Kind, span: Span) -> Day? {
   require n >= 1
   claim if result is some(day) {
-    span.has(day) and @is_a(kind, day) and tally(self, kind, day, span.last) == n
+    span.has(day) and @is_a(kind, day) and @tally(kind, day, span.last) == n
   } else {
-    tally(self, kind, span.first, span.last) < n
+    @tally(kind, span.first, span.last) < n
   }
 
   var seen = 0
   for day in reverse span.first..span.last + 1 {
-    invariant seen == tally(self, kind, day, span.last) and seen < n
+    invariant seen == @tally(kind, day, span.last) and seen < n
 
     if @is_a(kind, day) { seen += 1 }
     if seen == n { return day }

@@ -1,0 +1,83 @@
+// What a phrase such as "a week after the proposal" means, and the dates that it comes to.
+import ./calendar { Calendar, Kind }
+import ./days { Day, Span }
+
+// The one name that every calendar defines.
+pub const term_name = "term"
+
+pub type Count = Int where it >= 1
+
+// Leads from some dates to others.
+pub type Step =
+  | after(Count, Kind)
+  | before(Count, Kind)
+  | nth(Count, Kind)
+  | nth_last(Count, Kind)
+  | nth_week(Count)
+  | whole_week
+
+// Starts at the dates of the name `anchor`, and takes each step in turn.
+pub data Route { anchor: Text, steps: List<Step> = [] }
+
+// From the first day of `start` to the last day of `end`. Unless it says "to", they're the same.
+pub data Phrase { start: Route, end: Route }
+
+pub fn Phrase.of_name(name: Str) -> Phrase {
+  Phrase { start: Route { anchor: name }, end: Route { anchor: name } }
+}
+
+// The names that this depends on, each once.
+pub fn Phrase.anchors(self) -> List<Text> {
+  if @start.anchor == @end.anchor { [@start.anchor] } else { [@start.anchor, @end.anchor] }
+}
+
+// Returns none if the calendar has no such day.
+fn Step.apply(self, calendar: Calendar, from: Span) -> Span? {
+  // Counting starts just past the far end of a range, so "after the break" is never inside it.
+  claim if self is :after(n, kind) and result is some(to) {
+    to.is_one_day()
+      and to.first > from.last
+      and calendar.is_a(kind, to.first)
+      and calendar.tally(kind, from.last + 1, to.first) == n
+  }
+
+  claim if self is :before(n, kind) and result is some(to) {
+    to.is_one_day()
+      and to.first < from.first
+      and calendar.is_a(kind, to.first)
+      and calendar.tally(kind, to.first, from.first - 1) == n
+  }
+
+  match self {
+    :after(n, kind) => Span.of_day(try calendar.nth(n, kind, try days.all_after(from.last)))
+    :before(n, kind) => Span.of_day(try calendar.nth_last(n, kind, try days.all_before(from.first)))
+    :nth(n, kind) => Span.of_day(try calendar.nth(n, kind, from))
+    :nth_last(n, kind) => Span.of_day(try calendar.nth_last(n, kind, from))
+    :nth_week(n) => calendar.nth_week(n, from)
+    :whole_week => calendar.week_of(from.first)
+  }
+}
+
+fn Route.follow(self, calendar: Calendar, anchor: Span) -> Span? {
+  claim if @steps.is_empty() { result == anchor }
+
+  var reached = anchor
+  for step in @steps { reached = try step.apply(calendar, reached) }
+  reached
+}
+
+// A date, or the reason why this calendar gives none.
+pub type Outcome =
+  | dated(Span)
+  | no_such_day
+  | backwards(Day, Day)  // a range that ends before it starts
+  | several_days(Span)   // a deadline that's a range
+  | closed(Day)          // a deadline on a closed day, with no direction to move in
+
+// Takes the dates of the two routes' anchors.
+pub fn Phrase.evaluate(self, calendar: Calendar, start_anchor: Span, end_anchor: Span) -> Outcome {
+  start = @start.follow(calendar, start_anchor) else return :no_such_day
+  end = @end.follow(calendar, end_anchor) else return :no_such_day
+  if end.last < start.first { return :backwards(start.first, end.last) }
+  :dated(Span { first: start.first, last: end.last })
+}
