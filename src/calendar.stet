@@ -4,7 +4,7 @@ import ./days { Day, Span, Weekday }
 pub data Calendar {
   term: Span,
   meets_on: List<Weekday>,
-  weekend: List<Weekday> = [:saturday, :sunday],
+  weekend: List<Weekday>,
   holidays: List<Span> = [],
   canceled_classes: List<Span> = [],
   extra_classes: List<Span> = [],

@@ -12,6 +12,16 @@ pub fn spring() -> Calendar {
   Calendar {
     term: span("2027-01-11", "2027-04-30"),
     meets_on: [:monday, :wednesday],
+    weekend: [:saturday, :sunday],
     holidays: [on("2027-01-18"), spring_break()],
   }
 }
+
+// The file for `spring()`.
+pub const spring_text = """
+  term: 2027-01-11 to 2027-04-30 "Spring 2027"
+  meets: Monday and Wednesday
+  closed: 2027-01-18 "Martin Luther King Day"
+  closed break: 2027-03-08 to 2027-03-12 "Spring Break"
+  period finals: 2027-05-03 to 2027-05-07
+  """

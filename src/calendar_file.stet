@@ -1,0 +1,136 @@
+// Reads a calendar file, whose lines look like these:
+//
+//     meets: Monday, Wednesday
+//     closed midterm break: 2027-03-08 to 2027-03-12 "Spring Break"
+import ./calendar { Calendar }
+import ./days { Day, Span, Weekday }
+import ./grammar { Unreadable }
+import ./phrase { term_name }
+import ./remark { Place, Remark }
+
+// A name stays the same from term to term, for marks to use. A title is what students call it.
+pub data CalendarFile { calendar: Calendar, periods: Map<Text, Span>, titles: Map<Text, Text> }
+
+// What the lines so far have said.
+type Draft {
+  meets_on: List<Weekday>? = none,
+  weekend: List<Weekday>? = none,
+  holidays: List<Span> = [],
+  canceled_classes: List<Span> = [],
+  extra_classes: List<(Span, Place)> = [],
+  periods: Map<Text, Span> = Map(),
+  titles: Map<Text, Text> = Map(),
+}
+
+pub fn parse(file: Str, text: Str) -> CalendarFile {
+  var draft = Draft {}, mistakes = List<Remark>()
+  for index, whole_line in text.trim_prefix("\u{feff}").lines() {
+    line = whole_line.trim()
+    if line.is_empty() or line.starts_with("#") { continue }
+
+    place = Place { file, line: index + 1 }
+    draft.read_line(line, place) catch e { mistakes.push(Remark { place, message: e.message }) }
+  }
+
+  remark.stop_if_any(mistakes)
+  calendar = Calendar {
+    term: draft.periods.get(term_name)
+      else fail missing_line(file, "term: 2027-01-11 to 2027-04-30"),
+    meets_on: draft.meets_on else fail missing_line(file, "meets: Monday, Wednesday"),
+    weekend: draft.weekend else [:saturday, :sunday],
+    holidays: draft.holidays,
+    canceled_classes: draft.canceled_classes,
+    extra_classes: draft.extra_classes.map(((span, _)) => span),
+  }
+
+  // Dropping such a class in silence would shift the number of every meeting after it.
+  for (span, place) in draft.extra_classes {
+    if calendar.nth(span.last - span.first + 1, :meeting, span) is none {
+      message = "this extra class is outside the term, on a closed day or canceled"
+      mistakes.push(Remark { place, message })
+    }
+  }
+
+  remark.stop_if_any(mistakes)
+  CalendarFile { calendar, periods: draft.periods, titles: draft.titles }
+}
+
+fn missing_line(file: Str, example: Str) -> remark.Mistakes {
+  message = "the calendar needs a line such as \"{example}\""
+  remark.Mistakes { remarks: [Remark { place: Place { file, line: 1 }, message }] }
+}
+
+fn Draft.read_line(edit self, line: Str, place: Place) {
+  (label, some(value)) = line.cut(':') else fail unknown_label()
+  words = grammar.words_of(label)
+  match words {
+    ["term"] => _ = @add_period(term_name, value)
+    ["meets"] => set_weekdays(edit @meets_on, value)
+    ["weekend"] => set_weekdays(edit @weekend, value)
+    ["closed"] => @holidays.push(parse_dates(value).0)
+    ["closed", ..] => {
+      span = @add_period(grammar.parse_name(words[1..].join(" ")), value)
+      @holidays.push(span)
+    }
+    ["period", ..] => _ = @add_period(grammar.parse_name(words[1..].join(" ")), value)
+    ["no", "class"] => @canceled_classes.push(parse_dates(value).0)
+    ["extra", "class"] => @extra_classes.push((parse_dates(value).0, place))
+    else => fail unknown_label()
+  }
+}
+
+fn unknown_label() -> Unreadable {
+  Unreadable {
+    message: "expected term, meets, weekend, closed, period, no class or extra class, and a colon",
+  }
+}
+
+fn Draft.add_period(edit self, name: Str, value: Str) -> Span {
+  if @periods.has(name) { fail Unreadable { message: "\"{name}\" already has dates" } }
+  (span, title) = parse_dates(value)
+  @periods[name] = span
+  if title is some(text) { @titles[name] = text }
+  span
+}
+
+fn set_weekdays(edit setting: List<Weekday>?, value: Str) {
+  if setting is not none {
+    fail Unreadable { message: "these weekdays were already given" }
+  }
+
+  words = grammar.words_of(value.replace(",", " ")).filter(word => word != "and")
+  if words.is_empty() {
+    fail Unreadable { message: "expected some weekdays, or \"none\"" }
+  }
+
+  var weekdays = List<Weekday>()
+  if words is not ["none"] {
+    for word in words {
+      weekday = days.parse_weekday(word)
+        else fail Unreadable { message: "\"{word}\" isn't a weekday" }
+      weekdays.push(weekday)
+    }
+  }
+
+  setting = weekdays
+}
+
+// Reads one date or a range, and the quoted title that may follow.
+fn parse_dates(value: Str) -> (Span, Str?) {
+  (dates, after_quote) = value.cut('"')
+  (start, end) = dates.cut_text(" to ")
+  (first, last) = (parse_day(start), parse_day(end else start))
+  if last < first {
+    fail Unreadable { message: "these dates end before they start" }
+  }
+
+  quoted = after_quote else return (Span { first, last }, none)
+  title = quoted.strip_suffix("\"")
+    else fail Unreadable { message: "expected a quote at the end of the line" }
+  (Span { first, last }, title)
+}
+
+fn parse_day(text: Str) -> Day {
+  days.parse_day(text.trim())
+    else fail Unreadable { message: "\"{text.trim()}\" isn't a date such as 2027-01-11" }
+}

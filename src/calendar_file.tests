@@ -1,0 +1,63 @@
+import ./helpers { on, span, spring, spring_break, spring_text }
+
+fn mistakes_in(text: Str) -> List<Text> {
+  _ = parse("cal", text) catch e { return e.remarks.map(each => "{each}") }
+  []
+}
+
+test "reads a calendar, whichever editor saved it" {
+  text = each("{spring_text}", "\u{feff}" + spring_text.replace("\n", "\r\n\r\n# note\r\n"))
+  file = parse("cal", text)
+  expect file.calendar == spring()
+  expect file.periods.get("break") == spring_break() and file.titles.get("break") == "Spring Break"
+  expect file.periods.get("finals") == span("2027-05-03", "2027-05-07")
+}
+
+test "reads changes to the usual week" {
+  file = parse("cal", "{spring_text}\nweekend: none\nno class: 2027-01-13\nextra class: 2027-01-14")
+  expect file.calendar == Calendar {
+    ..spring(),
+    weekend: [],
+    canceled_classes: [on("2027-01-13")],
+    extra_classes: [on("2027-01-14")],
+  }
+}
+
+test "reports every bad line" {
+  text = """
+    term: 2027-04-30 to 2027-01-11
+    meets: Munday
+    closed: 2027-03-08 - 2027-03-12
+    holiday: 2027-01-18
+    closed week 9: 2027-03-08
+    period finals: 2027-05-03
+    closed Finals: 2027-05-04
+    closed: 2027-01-18 "King Day
+    weekend:
+    weekend: Sunday
+    weekend: Friday
+    """
+  expect mistakes_in(text) == [
+    `cal:1: these dates end before they start`,
+    `cal:2: "munday" isn't a weekday`,
+    `cal:3: "2027-03-08 - 2027-03-12" isn't a date such as 2027-01-11`,
+    `cal:4: expected term, meets, weekend, closed, period, no class or extra class, and a colon`,
+    `cal:5: "week 9" can't be a name, as it means something else in a mark`,
+    `cal:7: "finals" already has dates`,
+    `cal:8: expected a quote at the end of the line`,
+    `cal:9: expected some weekdays, or "none"`,
+    `cal:11: these weekdays were already given`,
+  ]
+}
+
+test "needs the term and the days that the class meets" {
+  expect mistakes_in("")
+    == [`cal:1: the calendar needs a line such as "term: 2027-01-11 to 2027-04-30"`]
+  expect mistakes_in("term: 2027-01-11")
+    == [`cal:1: the calendar needs a line such as "meets: Monday, Wednesday"`]
+}
+
+test "refuses an extra class that couldn't meet" {
+  expect mistakes_in("extra class: {each("2027-01-18", "2026-01-14")}\n{spring_text}")
+    == ["cal:1: this extra class is outside the term, on a closed day or canceled"]
+}
