@@ -1,0 +1,84 @@
+// When something happens: a phrase, and what to do if that lands on a closed day.
+import ./calendar { Calendar }
+import ./days { Day, Span }
+import ./phrase { Outcome, Phrase }
+
+pub type Direction = earlier | later | stay
+
+pub data Timing { phrase: Phrase, if_closed: Direction? = none, is_deadline: Bool = false }
+
+// The dates of the names that have any.
+pub type Dates = Map<Text, Span>
+
+// Returns none if there's no open day at all in that direction.
+fn move_if_closed(calendar: Calendar, day: Day, direction: Direction) -> Day? {
+  claim if calendar.is_open(day) or direction is :stay { result == day }
+  claim if result is some(moved) { is_fair_move(calendar, day, moved, direction) }
+
+  match direction {
+    :stay => return day
+    :later => for next in day..days.last_day + 1 {
+      invariant every passed in day..next { not calendar.is_open(passed) }
+
+      if calendar.is_open(next) { return next }
+    }
+    :earlier => for next in reverse days.first_day..day + 1 {
+      invariant every passed in next..day + 1 { not calendar.is_open(passed) }
+
+      if calendar.is_open(next) { return next }
+    }
+  }
+
+  none
+}
+
+// It went the declared way, to an open day, and neither left nor passed an open day.
+spec fn is_fair_move(calendar: Calendar, from: Day, to: Day, direction: Direction?) -> Bool {
+  match direction {
+    none | some(:stay) => to == from
+    some(:later) => to >= from
+      and calendar.is_open(to)
+      and every day in from..to { not calendar.is_open(day) }
+    some(:earlier) => to <= from
+      and calendar.is_open(to)
+      and every day in to + 1..from + 1 { not calendar.is_open(day) }
+  }
+}
+
+// Where this ends up, given where its phrase landed.
+fn Timing.settle(self, calendar: Calendar, landed: Span) -> Outcome {
+  claim if result is :dated(settled) {
+    is_fair_move(calendar, landed.first, settled.first, @if_closed)
+      and settled.last - settled.first == landed.last - landed.first
+  }
+
+  // No student finds the door locked, unless the instructor said so.
+  claim if @is_deadline and @if_closed is not some(:stay) and result is :dated(due) {
+    due.is_one_day() and calendar.is_open(due.first)
+  }
+
+  if @if_closed is none and not @is_deadline { return :dated(landed) }
+  if not landed.is_one_day() { return :several_days(landed) }
+  if calendar.is_open(landed.first) { return :dated(landed) }
+
+  direction = @if_closed else return :closed(landed.first)
+  moved = move_if_closed(calendar, landed.first, direction) else return :no_such_day
+  :dated(Span.of_day(moved))
+}
+
+pub fn Timing.from_anchors(self, calendar: Calendar, start: Span, end: Span) -> Outcome {
+  landing = @phrase.evaluate(calendar, start, end)
+  if landing is :dated(landed) { @settle(calendar, landed) } else { landing }
+}
+
+// Returns none if this depends on a name that has no date.
+pub fn Timing.outcome(self, calendar: Calendar, dates: Dates) -> Outcome? {
+  @from_anchors(calendar, try dates.get(@phrase.start.anchor), try dates.get(@phrase.end.anchor))
+}
+
+// A mark that only names an event, wherever it is, comes to exactly that event's date.
+pub proof fn a_name_has_one_date(calendar: Calendar, dates: Dates, name: Text) {
+  claim if dates.get(name) is some(date) {
+    Timing { phrase: Phrase.of_name(name) }.outcome(calendar, dates) == some(Outcome.dated(date))
+  }
+}
