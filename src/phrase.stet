@@ -26,6 +26,11 @@ pub fn Phrase.of_name(name: Str) -> Phrase {
   Phrase { start: Route { anchor: name }, end: Route { anchor: name } }
 }
 
+// Returns the name, if this is a name and nothing more.
+pub fn Phrase.name(self) -> Text? {
+  if @start == @end and @start.steps.is_empty() { @start.anchor } else { none }
+}
+
 // The names that this depends on, each once.
 pub fn Phrase.anchors(self) -> List<Text> {
   if @start.anchor == @end.anchor { [@start.anchor] } else { [@start.anchor, @end.anchor] }

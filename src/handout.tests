@@ -1,0 +1,55 @@
+fn mistakes_in(text: Str) -> List<Text> {
+  parse("a", text).pieces
+    .filter_map(piece => if piece is :unreadable(why) { some("{why}") } else { none })
+}
+
+test "reads each part of a mark, even across lines" {
+  text = "Due\n"
+    + `{{Deadline First Draft = a week`
+    + "\n"
+    + `after the proposal, later if closed, assigned meeting 4, short}}.`
+  mark = Mark {
+    place: Place { file: "a", line: 2 },
+    defines: "first draft",
+    timing: Timing {
+      phrase: grammar.parse_phrase("7 days after proposal"),
+      if_closed: :later,
+      is_deadline: true,
+    },
+    assigned: grammar.parse_phrase("fourth meeting"),
+    display: :date(:short),
+  }
+
+  expect parse("a", text).pieces == [:prose("Due\n"), :mark(mark), :prose(".")]
+}
+
+expect parse("a", `m = \{{1}, {2}};`).pieces == [:prose(`m = {{`), :prose(`1}, {2}};`)]
+
+test "reports every bad mark, with its line" {
+  lines: List<Text> = [
+    `{{week`,
+    `3}} {{}}`,
+    `{{open {{x, soon}}`,
+    `{{deadline x = y, later if closed, earlier if closed}}`,
+    `{{x, later if closed}}`,
+    `{{x = y, assigned z}}`,
+    `{{deadline = y}}`,
+    `{{x, short, long}}`,
+  ]
+  expect mistakes_in(lines.join("\n")) == [
+    `a:2: a date or a name is missing`,
+    `a:3: this mark has no }}. For plain braces, write \{{`,
+    `a:3: "soon" isn't a style, or a direction such as "later if closed"`,
+    `a:4: this mark has two directions`,
+    `a:5: only the mark that defines "x" can say how it moves`,
+    `a:6: only a deadline can be assigned`,
+    `a:7: a name is missing`,
+    `a:8: this mark has two styles`,
+  ]
+}
+
+test "any prose around a mark is kept exactly" (before: Text, after: Text) {
+  text = before.replace(`{{`, `\{{`) + ` {{x}} ` + after.replace(`{{`, `\{{`)
+  kept = parse("a", text).pieces.map(piece => if piece is :prose(prose) { "{prose}" } else { "X" })
+  expect kept.join("") == "{before} X {after}"
+}
