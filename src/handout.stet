@@ -18,6 +18,11 @@ pub data Mark {
   display: Display? = none,
 }
 
+// The name that this mark defines or mentions, unless it's a date with no name.
+pub fn Mark.event(self) -> Text? {
+  @defines else if @timing.if_closed is none { @timing.phrase.name() } else { none }
+}
+
 // What takes the mark's place in the prose.
 pub type Display = date(Style) | title | hidden
 

@@ -1,5 +1,9 @@
 import ./calendar { Calendar }
+import ./calendar_file
+import ./course { Course }
 import ./days { Day, Span }
+import ./handout
+import ./term { Term }
 
 pub fn day(text: Str) -> Day { days.parse_day(text) else panic("a test has a bad date") }
 pub fn span(first: Str, last: Str) -> Span { Span { first: day(first), last: day(last) } }
@@ -25,3 +29,12 @@ pub const spring_text = """
   closed break: 2027-03-08 to 2027-03-12 "Spring Break"
   period finals: 2027-05-03 to 2027-05-07
   """
+
+// A course with a handout for each text. They're named 1, 2 and so on.
+pub fn course_of(texts: [Text]) -> Course {
+  Course.new(List.filled_by(texts.size, at => handout.parse("{at + 1}", texts[at])))
+}
+
+pub fn term_of(course: Course, calendar_text: Str) -> Term {
+  Term.new(course, calendar_file.parse("cal", calendar_text))
+}

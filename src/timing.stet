@@ -73,12 +73,10 @@ pub fn Timing.from_anchors(self, calendar: Calendar, start: Span, end: Span) -> 
 
 // Returns none if this depends on a name that has no date.
 pub fn Timing.outcome(self, calendar: Calendar, dates: Dates) -> Outcome? {
-  @from_anchors(calendar, try dates.get(@phrase.start.anchor), try dates.get(@phrase.end.anchor))
-}
-
-// A mark that only names an event, wherever it is, comes to exactly that event's date.
-pub proof fn a_name_has_one_date(calendar: Calendar, dates: Dates, name: Text) {
-  claim if dates.get(name) is some(date) {
-    Timing { phrase: Phrase.of_name(name) }.outcome(calendar, dates) == some(Outcome.dated(date))
+  // A name on its own comes to exactly that name's date.
+  claim if @phrase.name() is some(name) and @if_closed is none and result is some(:dated(date)) {
+    dates.get(name) == date
   }
+
+  @from_anchors(calendar, try dates.get(@phrase.start.anchor), try dates.get(@phrase.end.anchor))
 }

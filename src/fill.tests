@@ -1,0 +1,66 @@
+import ./helpers { course_of, spring_text, term_of }
+
+fn in_spring(texts: [Text]) -> List<Text> {
+  course = course_of(texts)
+  fill_handouts(course, term_of(course, spring_text)).map(filled => filled.text)
+}
+
+fn mistakes_in(texts: [Text]) -> List<Text> {
+  _ = in_spring(texts) catch e { return e.remarks.map(each => "{each}") }
+  []
+}
+
+test "an event that moved has the same date in every handout, and others follow it" {
+  expect in_spring([
+    `Due {{the Proposal}}; back {{a week after the proposal, plain}}.`,
+    `By {{deadline proposal = Monday of week 2, later if closed}}!`,
+    `{{demos = meeting 28 to meeting 29, hidden}}{{proposal, iso}} {{demos}}`,
+  ])
+    == [
+      "Due Tuesday, January 19; back January 26.",
+      "By Tuesday, January 19!",
+      "2027-01-19 April 26–28",
+    ]
+}
+
+expect in_spring([`{{term, title}}: {{break, title}} is {{break}}`])
+  == ["Spring 2027: Spring Break is March 8–12"]
+
+test "a circle is named, and so is each mark that it leaves without a date" {
+  expect mistakes_in([`{{a = day after b}}`, `{{b = day before a}}`, `{{b, hidden}}`]) == [
+    `1:1: circular definition: a -> b -> a`,
+    `1:1: this depends on "b", which has no date`,
+    `2:1: this depends on "a", which has no date`,
+    `3:1: this depends on "b", which has no date`,
+  ]
+}
+
+test "a name is defined once" {
+  expect mistakes_in([`{{a = week 1}}`, `{{The A = week 2}}`])
+    == [`2:1: "a" is already defined at 1:1`]
+  expect mistakes_in([`{{break = week 1}}`]) == [`1:1: "break" is already defined in the calendar`]
+}
+
+test "each mark without a date says why" {
+  expect mistakes_in([
+    `{{day after the propsal}}`,
+    `{{meeting 30}}`,
+    `{{meeting 2 to meeting 1}}`,
+    `{{deadline a = week 3}}`,
+    `{{deadline b = Monday of week 2}}`,
+    `{{finals, title}}`,
+    `{{deadline c = meeting 2, assigned kickof}}`,
+    `{{deadline d = meeting 2, assigned week 20}}`,
+  ])
+    == [
+      `1:1: "propsal" isn't a date phrase, and nothing has that name`,
+      `2:1: this calendar has no such date`,
+      `3:1: this range runs backwards, from Wednesday, January 13 to Monday, January 11`,
+      `4:1: this has to be a single day, but it's January 25–31`,
+      `5:1: this deadline lands on Monday, January 18, which is closed. `
+        + `Add "earlier if closed", "later if closed" or "stay if closed"`,
+      `6:1: the calendar gives this no title`,
+      `7:1: "kickof" isn't a date phrase, and nothing has that name`,
+      `8:1: this calendar has no such date`,
+    ]
+}
