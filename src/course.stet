@@ -23,3 +23,7 @@ pub fn Course.new(take handouts: List<Handout>) -> Course {
   remark.stop_if_any(mistakes)
   Course { handouts, definitions }
 }
+
+pub fn Course.definition(self, name: Str) -> read Mark {
+  @definitions.get(name) else panic("only an event's name is looked up")
+}

@@ -3,6 +3,7 @@ import ./calendar { Calendar }
 import ./calendar_file { CalendarFile }
 import ./course { Course }
 import ./days { Span }
+import ./phrase { Phrase }
 import ./remark { Remark }
 import ./schedule
 import ./timing { Dates, Timing }
@@ -28,7 +29,7 @@ pub fn Term.new(course: Course, source: CalendarFile) -> Term {
   }
 
   for circle in schedule.circles(events) {
-    mark = course.definitions.get(circle[0]) else panic("a circle is made of events")
+    mark = course.definition(circle[0])
     conflicts.push(Remark {
       place: mark.place,
       message: "circular definition: {circle.join(" -> ")}",
@@ -37,6 +38,17 @@ pub fn Term.new(course: Course, source: CalendarFile) -> Term {
 
   dates = schedule.resolve(source.calendar, source.periods, events)
   Term { calendar: source.calendar, titles: source.titles, dates, conflicts }
+}
+
+// Only for a term in which every mark has been found to have a date.
+pub fn Term.event_date(self, name: Str) -> Span {
+  @dates.get(name) else panic("every event has a date")
+}
+
+// Where a phrase lands, without moving off a closed day.
+pub fn Term.lookup(self, phrase: Phrase) -> Span? {
+  outcome = Timing { phrase }.outcome(@calendar, @dates)
+  if outcome is some(:dated(date)) { date } else { none }
 }
 
 pub data Unresolved { message: Text }
