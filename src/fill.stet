@@ -7,11 +7,9 @@ import ./term { Term, Unresolved }
 import ./timing { Timing }
 import ./wording
 
-pub data Filled { name: Text, text: Text }
-
-// Fails unless every mark in every handout has a date.
-pub fn fill_handouts(course: Course, term: Term) -> List<Filled> {
-  var filled = List<Filled>(), mistakes = copy term.conflicts
+// Returns each handout's text by its name. Fails unless every mark in every handout has a date.
+pub fn fill_handouts(course: Course, term: Term) -> Map<Text, Text> {
+  var filled = Map<Text, Text>(), mistakes = copy term.conflicts
   for each in course.handouts {
     var text = ""
     for piece in each.pieces {
@@ -29,7 +27,7 @@ pub fn fill_handouts(course: Course, term: Term) -> List<Filled> {
       }
     }
 
-    filled.push(Filled { name: each.name, text })
+    filled[each.name] = text
   }
 
   remark.stop_if_any(mistakes)

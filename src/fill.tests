@@ -2,7 +2,7 @@ import ./helpers { course_of, spring_text, term_of }
 
 fn in_spring(texts: [Text]) -> List<Text> {
   course = course_of(texts)
-  fill_handouts(course, term_of(course, spring_text)).map(filled => filled.text)
+  fill_handouts(course, term_of(course, spring_text)).values()
 }
 
 fn mistakes_in(texts: [Text]) -> List<Text> {

@@ -1,5 +1,7 @@
 // These tests run the real main on a simulated machine.
-import server/scenarios { CommandResult, run_command, write_file }
+import server/scenarios {
+  CommandResult, check_concurrent, main_host, read_file, read_file_bytes, run_command, write_file,
+}
 import ./helpers { spring_text }
 
 const proposal = `Due {{deadline proposal = Monday of week 2, later if closed}}.`
@@ -52,5 +54,69 @@ test "a mistake in a mark or a calendar exits with 1, and a missing file with 2"
       == CommandResult { exit_code: 1, stderr: "bad:1: \"often\" isn't a weekday\n" }
     expect run_command("in -c x")
       == CommandResult { exit_code: 2, stderr: "syllabus: \"x\": no such file or folder\n" }
+  })
+}
+
+test "writes the dated handouts, copies the rest and leaves the originals" with scenarios {
+  with_course(() => {
+    picture = concat([[0, 1], `{{proposal}}`])
+    write_file("in/logo.png", picture)
+    expect run_command("in -c spring -o out").stdout.ends_with("\nWrote 3 files to out\n")
+    expect read_file("out/project/proposal.md") == "Due Tuesday, January 19."
+    expect read_file("out/syllabus.md") == "Monday, January 11, then Jan 19."
+    expect read_file_bytes("out/logo.png") == picture
+    expect read_file("in/project/proposal.md") == proposal
+  })
+}
+
+test "one bad mark stops every file from being written" with scenarios {
+  with_course(() => {
+    write_file("in/z.md", each(`{{a = a}}`, `{{meeting 99}}`, `{{`))
+    expect run_command("in -c spring -o out").exit_code == 1
+    expect read_file("out/syllabus.md") is none
+  })
+}
+
+test "refuses to write over its inputs" with scenarios {
+  with_course(() => {
+    write_file("term/calendar", spring_text)
+    command = each(
+      "in -c spring -o ./in",
+      "in -c spring -o in/out",
+      "in -c spring -o .",
+      "in -c term/calendar -o term",
+    )
+    expect run_command(command) == CommandResult {
+      exit_code: 2,
+      stderr: "syllabus: --out can't hold an input, or be inside one\n",
+    }
+
+    expect read_file("in/project/proposal.md") == proposal
+  })
+}
+
+test "names a file that an earlier run left, and keeps it" with scenarios {
+  with_course(() => {
+    write_file("out/old.md", "May 1")
+    expect run_command("in -c spring -o out").stdout
+      .ends_with("perhaps with old dates:\n  old.md\n")
+    expect read_file("out/old.md") == "May 1"
+  })
+}
+
+test "a disk that fills up leaves the earlier handouts" with scenarios {
+  with_course(() => {
+    write_file("out/project/proposal.md", "earlier")
+    write_file("in/z.md", "long ".repeat(10_000))
+    main_host().edit_disk(disk => { disk.free_bytes = 20_000 })
+    expect run_command("in -c spring -o out").exit_code == 2
+    expect read_file("out/project/proposal.md") == "earlier"
+  })
+}
+
+test "two runs at once don't mix their dates" with scenarios {
+  with_course(() => {
+    write_file("fall", "term: 2026-08-31 to 2026-12-11\nmeets: Tuesday")
+    check_concurrent("in -c spring -o out", "in -c fall -o out")
   })
 }
