@@ -6,14 +6,17 @@ import ./files
 import ./fill
 import ./handout
 import ./remark { Mistakes }
-import ./report
+import ./report { Report, schedule_lines }
+import ./review
 import ./term { Term }
 
 // Moves the marked dates in a folder of handouts onto a term's calendar.
 data Options {
   handouts: cli.File,
   calendar: cli.File,  // the new term's calendar
-  out: cli.File?,      // the folder to write the dated handouts to. Without it, only report
+  out: cli.File?,  // the folder to write the dated handouts to. Without it, only report
+  pile_up: review.PileSize = 2,  // how many deadlines close together make a pile-up
+  pile_up_days: review.Window = 3,  // how many days in a row count as close together
 }
 
 Options is cli.Cli {
@@ -34,8 +37,7 @@ fn read_term(course: Course, calendar: Path) -> Term {
   Term.new(course, calendar_file.parse(calendar.display(), files.read_calendar(calendar)))
 }
 
-// Returns the sections of the report.
-fn run(options: Options) -> List<Text> {
+fn run(options: Options) -> Report {
   claim if options.out is none { files.write_folder never called }
   claim before files.write_folder(_, _) { fill.fill_handouts returned _ and check_out returned _ }
 
@@ -45,16 +47,14 @@ fn run(options: Options) -> List<Text> {
   term = read_term(course, options.calendar.path())
   filled = fill.fill_handouts(course, term)
 
-  var sections: List<Text> = [report.schedule(course, term)]
-  attachments = originals.filter(file => file.text() is none)
-  if not attachments.is_empty() {
-    sections.push(
-      report.section(
-        "Not UTF-8 text, so not searched for marks",
-        attachments.map(file => file.name),
-      )
-    )
-  }
+  rule = review.PileRule { size: options.pile_up, days: options.pile_up_days }
+  var report = Report {}
+  report.add("Schedule", schedule_lines(course, term))
+  report.add("Pile-ups", review.pile_ups(course, term, rule))
+  report.add_if_any("Worth a look", review.odd_dates(course, term))
+
+  attachments = originals.filter(file => file.text() is none).map(file => file.name)
+  report.add_if_any("Not UTF-8 text, so not searched for marks", attachments)
 
   if options.out is some(out) {
     dated = originals.map(file => if filled.get(file.name) is some(text) {
@@ -64,18 +64,16 @@ fn run(options: Options) -> List<Text> {
     })
 
     leftovers = files.write_folder(out.path(), dated)
-    sections.push("Wrote {dated.size.with_noun("file", "files")} to {out.text()}\n")
-    if not leftovers.is_empty() {
-      sections.push(report.section("Also there, perhaps with old dates", leftovers))
-    }
+    report.add_sentence("Wrote {dated.size.with_noun("file", "files")} to {out.text()}")
+    report.add_if_any("Also there, perhaps with old dates", leftovers)
   }
 
-  sections
+  report
 }
 
 fn main() -> u8 {
   options = cli.read<Options>("syllabus") catch e { return cli.report(e) }
-  io.write_stdout(run(options).join("\n")) catch failure {
+  io.write_stdout(run(options).text()) catch failure {
     match failure {
       Mistakes(mistakes) => {
         for mistake in mistakes.remarks { io.print_error("{mistake}") }

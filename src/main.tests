@@ -26,6 +26,8 @@ test "prints the schedule" with scenarios {
         Monday, January 11   kickoff       syllabus.md:1
         Tuesday, January 19  proposal due  project/proposal.md:1  moved from Monday, January 18
 
+      Pile-ups: none
+
       """
     expect run_command("in -c spring") == CommandResult { stdout: expected }
   })
@@ -118,5 +120,15 @@ test "two runs at once don't mix their dates" with scenarios {
   with_course(() => {
     write_file("fall", "term: 2026-08-31 to 2026-12-11\nmeets: Tuesday")
     check_concurrent("in -c spring -o out", "in -c fall -o out")
+  })
+}
+
+test "the command line says what a pile-up is" with scenarios {
+  with_course(() => {
+    write_file("in/quiz.md", `{{deadline quiz = 3 days after proposal}}`)
+    expect run_command("in -c spring").stdout.ends_with("Pile-ups: none\n")
+    expect run_command("in -c spring --pile-up-days 4").stdout
+      .ends_with("Pile-ups:\n  January 19–22: proposal (Jan 19), quiz (Jan 22)\n")
+    expect run_command("in -c spring --pile-up 1").exit_code == 2
   })
 }

@@ -6,16 +6,26 @@ import ./handout { Mark }
 import ./term { Term }
 import ./wording
 
+pub data Report { sections: List<Text> = [] }
+
+pub fn Report.add(edit self, title: Str, lines: [Text]) {
+  if lines.is_empty() { @add_sentence("{title}: none") } else { @add_if_any(title, lines) }
+}
+
+pub fn Report.add_if_any(edit self, title: Str, lines: [Text]) {
+  if lines.is_empty() { return }
+  indented = lines.map(line => "  {printf.replace_control_chars(line)}\n")
+  @sections.push("{title}:\n{indented.join("")}")
+}
+
+pub fn Report.add_sentence(edit self, sentence: Str) { @sections.push("{sentence}\n") }
+pub fn Report.text(self) -> Text { @sections.join("\n") }
+
 // The named events, in order of date.
-pub fn schedule(course: Course, term: Term) -> Text {
+pub fn schedule_lines(course: Course, term: Term) -> List<Text> {
   names = course.definitions.keys().sorted_by(name => term.event_date(name).first)
   rows = names.map(name => schedule_row(term, name, course.definition(name)))
-  section(
-    "Schedule",
-    unicode.format_table(rows, [:left, :left, :left, :left])
-      .lines()
-      .map(line => "{line.trim_end()}"),
-  )
+  unicode.format_table(rows, [:left, :left, :left, :left]).lines().map(line => "{line.trim_end()}")
 }
 
 fn schedule_row(term: Term, name: Str, mark: Mark) -> List<Text> {
@@ -27,9 +37,4 @@ fn schedule_row(term: Term, name: Str, mark: Mark) -> List<Text> {
     "{mark.place}",
     if landed == date { "" } else { "moved from {wording.span_text(landed)}" },
   ]
-}
-
-pub fn section(title: Str, lines: [Text]) -> Text {
-  if lines.is_empty() { return "{title}: none\n" }
-  "{title}:\n" + lines.map(line => "  {printf.replace_control_chars(line)}\n").join("")
 }

@@ -2,7 +2,7 @@
 import ./calendar { Calendar }
 import ./calendar_file { CalendarFile }
 import ./course { Course }
-import ./days { Span }
+import ./days { Day, Span }
 import ./phrase { Phrase }
 import ./remark { Remark }
 import ./schedule
@@ -11,6 +11,7 @@ import ./wording
 
 pub data Term {
   calendar: Calendar,
+  periods: List<Span>,
   titles: Map<Text, Text>,
   dates: Dates,
   conflicts: List<Remark>,  // circles, and events with a name that the calendar has taken
@@ -37,12 +38,32 @@ pub fn Term.new(course: Course, source: CalendarFile) -> Term {
   }
 
   dates = schedule.resolve(source.calendar, source.periods, events)
-  Term { calendar: source.calendar, titles: source.titles, dates, conflicts }
+  Term {
+    calendar: source.calendar,
+    periods: source.periods.values(),
+    titles: source.titles,
+    dates,
+    conflicts,
+  }
 }
 
 // Only for a term in which every mark has been found to have a date.
 pub fn Term.event_date(self, name: Str) -> Span {
   @dates.get(name) else panic("every event has a date")
+}
+
+pub data Deadline { name: Text, due: Day }
+
+// The deadlines that have a date, earliest first.
+pub fn Term.deadlines(self, course: Course) -> List<Deadline> {
+  var found = List<Deadline>()
+  for name, mark in course.definitions {
+    if mark.timing.is_deadline and @dates.get(name) is some(date) {
+      found.push(Deadline { name, due: date.last })
+    }
+  }
+
+  found.sorted_by(deadline => deadline.due)
 }
 
 // Where a phrase lands, without moving off a closed day.

@@ -1,0 +1,49 @@
+import ./helpers { course_of, spring_text, term_of }
+
+test "deadlines pile up across handouts, but other events don't count" {
+  course = course_of([
+    `{{deadline c = Thursday of week 3}} {{deadline d = Monday of week 4}}`,
+    `{{deadline a = Tuesday of week 3}} {{deadline b = a}} {{talk = d}}`,
+  ])
+  term = term_of(course, spring_text)
+  expect pile_ups(course, term, PileRule { size: 2, days: 3 })
+    == ["January 26–28: a (Jan 26), b (Jan 26), c (Jan 28)"]
+  expect pile_ups(course, term, PileRule { size: 2, days: 2 })
+    == ["Tuesday, January 26: a (Jan 26), b (Jan 26)"]
+  expect pile_ups(course, term, PileRule { size: 4, days: 6 }).is_empty()
+  expect pile_ups(course, term, PileRule { size: Int.max_value(), days: Int.max_value() })
+    .is_empty()
+}
+
+type Small = Int where 0 <= it <= 20
+
+test "a deadline is in one pile if a crowded window holds it, and otherwise in none" (
+  drawn: List<Small>,
+  size: Small,
+  width: Small,
+) {
+  rule = PileRule { size: 2 + size % 3, days: 1 + width % 7 }
+  due: List<Day> = drawn.sorted().map(day => Day(day))
+  crowded_starts = List
+    .filled_by(21, start => start)
+    .filter(start => due.count(day => start <= day < start + rule.days) >= rule.size)
+  found = piles(due, rule)
+  for at, day in due {
+    is_crowded = crowded_starts.any(start => start <= day < start + rule.days)
+    expect found.count(pile => pile.first <= at <= pile.last) == if is_crowded { 1 } else { 0 }
+  }
+}
+
+test "points out dates that are closed or late by chance, and not by choice" {
+  course = course_of([
+    `{{a week after meeting 1}} {{Monday of week 2}} {{3 days after meeting 2}}`,
+    `{{Saturday of week 1}} {{start of break}} {{Monday of week 2, stay if closed}}`,
+    `{{deadline exam = end of finals}} {{deadline essay = a week after exam}}`,
+  ])
+  expect odd_dates(course, term_of(course, spring_text)) == [
+    "1:1: Monday, January 18 is a closed day",
+    "1:1: Monday, January 18 is a closed day",
+    "1:1: Saturday, January 16 is a closed day",
+    "3:1: essay is due Friday, May 14, outside the term",
+  ]
+}
