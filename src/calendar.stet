@@ -96,6 +96,21 @@ pub fn Calendar.nth_last(self, n: Int, kind: Kind, span: Span) -> Day? {
   none
 }
 
+// The open days after `start`, up to and including `due`.
+pub fn Calendar.working_days(self, start: Day, due: Day) -> Int {
+  claim result == @tally(:working_day, start + 1, due)
+
+  if due <= start { return 0 }
+  var count = 0
+  for day in start + 1..due + 1 {
+    invariant count == @tally(:working_day, start + 1, day - 1)
+
+    if @is_a(:working_day, day) { count += 1 }
+  }
+
+  count
+}
+
 // A week starts when the weekend ends, or on Monday if there's no weekend.
 fn Calendar.week_start(self) -> Weekday {
   for at, weekday in Weekday.all {

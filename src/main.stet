@@ -1,6 +1,7 @@
 import cli
 import io
 import ./calendar_file
+import ./compare
 import ./course { Course }
 import ./files
 import ./fill
@@ -14,13 +15,17 @@ import ./term { Term }
 data Options {
   handouts: cli.File,
   calendar: cli.File,  // the new term's calendar
+  previous: cli.File?,  // the previous term's calendar, to compare deadlines with
   out: cli.File?,  // the folder to write the dated handouts to. Without it, only report
   pile_up: review.PileSize = 2,  // how many deadlines close together make a pile-up
   pile_up_days: review.Window = 3,  // how many days in a row count as close together
 }
 
 Options is cli.Cli {
-  handouts as "HANDOUTS", calendar as "-c --calendar FILE", out as "-o --out FOLDER"
+  handouts as "HANDOUTS",
+  calendar as "-c --calendar FILE",
+  previous as "-p --previous FILE",
+  out as "-o --out FOLDER"
 }
 
 type OutOverlapsInput {}
@@ -28,7 +33,8 @@ type OutOverlapsInput {}
 fn check_out(options: Options) {
   out = options.out else return
   if files.overlap(out.path(), options.handouts.path())
-      or files.overlap(out.path(), options.calendar.path()) {
+      or files.overlap(out.path(), options.calendar.path())
+      or (options.previous is some(previous) and files.overlap(out.path(), previous.path())) {
     fail OutOverlapsInput {}
   }
 }
@@ -51,6 +57,14 @@ fn run(options: Options) -> Report {
   var report = Report {}
   report.add("Schedule", schedule_lines(course, term))
   report.add("Pile-ups", review.pile_ups(course, term, rule))
+  if options.previous is some(file) {
+    previous = read_term(course, file.path())
+    time = compare.working_time(course, previous, term)
+    report.add("Changes of order", compare.order_changes(course, previous, term))
+    report.add("Less working time", time.shorter)
+    report.add_if_any("Not compared, as the previous calendar lacks a date", time.not_compared)
+  }
+
   report.add_if_any("Worth a look", review.odd_dates(course, term))
 
   attachments = originals.filter(file => file.text() is none).map(file => file.name)

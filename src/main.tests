@@ -132,3 +132,25 @@ test "the command line says what a pile-up is" with scenarios {
     expect run_command("in -c spring --pile-up 1").exit_code == 2
   })
 }
+
+test "compares with the previous term" with scenarios {
+  with_course(() => {
+    write_file("fall", "term: 2026-08-31 to 2026-12-11\nmeets: Monday, Wednesday")
+    write_file(
+      "in/quiz.md",
+      `{{deadline quiz = Tuesday of week 2}} {{deadline exam = end of finals}}`,
+    )
+    expected = """
+      Changes of order:
+        proposal (Jan 19) is now on the same day as quiz (Jan 19), and was before it
+
+      Less working time:
+        quiz: 0 working days after proposal (Jan 19), down from 1
+
+      Not compared, as the previous calendar lacks a date:
+        exam
+
+      """
+    expect run_command("in -c spring -p fall").stdout.ends_with(expected)
+  })
+}

@@ -1,0 +1,91 @@
+// What the new calendar does to the deadlines, compared with the previous one.
+import ./course { Course }
+import ./days { Day }
+import ./phrase { Phrase, Route, term_name }
+import ./term { Term }
+import ./wording { day_text }
+
+data Shift { name: Text, was: Day, now: Day }
+
+// The deadlines that have a date in both terms, in their previous order.
+fn shifts(course: Course, previous: Term, term: Term) -> List<Shift> {
+  previous.deadlines(course)
+    .map(each => Shift { name: each.name, was: each.due, now: term.event_date(each.name).last })
+}
+
+pub fn order_changes(course: Course, previous: Term, term: Term) -> List<Text> {
+  all = shifts(course, previous, term)
+  var found = List<Text>()
+  for at, a in all {
+    found.append(all[at + 1..].filter_map(b => order_change(a, b)))
+  }
+
+  found
+}
+
+fn order_change(a: Shift, b: Shift) -> Text? {
+  claim (result is none)
+    == ((a.was < b.was) == (a.now < b.now) and (b.was < a.was) == (b.now < a.now))
+
+  (was, now) = (order_of(a.was, b.was), order_of(a.now, b.now))
+  if was == now { return none }
+  "{a.name} ({day_text(a.now, :short)}) is now {now.words} {b.name} ({day_text(b.now, :short)}), "
+    + "and was {was.words} it"
+}
+
+table Order | words: Str {
+  earlier   | "before"
+  same_day  | "on the same day as"
+  later     | "after"
+}
+
+fn order_of(a: Day, b: Day) -> Order {
+  if a < b { :earlier } else if a > b { :later } else { :same_day }
+}
+
+pub data WorkingTime { shorter: List<Text> = [], not_compared: List<Text> = [] }
+
+pub fn working_time(course: Course, previous: Term, term: Term) -> WorkingTime {
+  names = term.deadlines(course).map(deadline => deadline.name)
+  var found = WorkingTime { not_compared: names.filter(name => not previous.dates.has(name)) }
+  all = shifts(course, previous, term)
+  for shift in all {
+    start = work_start(course, previous, all, shift)
+    old_start = previous.lookup(start) else {
+      found.not_compared.push(shift.name)
+      continue
+    }
+
+    new_start = term.lookup(start) else panic("every mark has a date in the new term")
+    had = previous.calendar.working_days(old_start.last, shift.was)
+    has = term.calendar.working_days(new_start.last, shift.now)
+    if has < had {
+      amount = has.with_noun("working day", "working days")
+      date = day_text(new_start.last, :short)
+      since = if start.name() is some(name) { "{name} ({date})" } else { date }
+      found.shorter.push("{shift.name}: {amount} after {since}, down from {had}")
+    }
+  }
+
+  found
+}
+
+// This is chosen in the previous term alone, so that both terms measure from the same thing.
+fn work_start(course: Course, previous: Term, all: [Shift], shift: Shift) -> Phrase {
+  mark = course.definition(shift.name)
+  if mark.assigned is some(assigned) { return assigned }
+
+  anchor = mark.timing.phrase.start.anchor
+  if course.definitions.has(anchor)
+      and previous.dates.get(anchor) is some(date)
+      and date.last < shift.was {
+    return Phrase.of_name(anchor)
+  }
+
+  if all.last_where(other => other.was < shift.was) is some(prior) {
+    return Phrase.of_name(prior.name)
+  }
+
+  start_of_term = Route { anchor: term_name, steps: [:nth(1, :any_day)] }
+  Phrase { start: start_of_term, end: start_of_term }
+}
