@@ -48,10 +48,14 @@ pub data WorkingTime { shorter: List<Text> = [], not_compared: List<Text> = [] }
 pub fn working_time(course: Course, previous: Term, term: Term) -> WorkingTime {
   names = term.deadlines(course).map(deadline => deadline.name)
   var found = WorkingTime { not_compared: names.filter(name => not previous.dates.has(name)) }
-  all = shifts(course, previous, term)
-  for shift in all {
-    start = work_start(course, previous, all, shift)
-    old_start = previous.lookup(start) else {
+  in_old_order = shifts(course, previous, term)
+  in_new_order = in_old_order.sorted_by(shift => shift.now)
+  for shift in in_old_order {
+    own_start = own_work_start(course, previous, shift)
+    start = own_start else name_or_term_start(prior_now(in_new_order, shift))
+    old_start = previous.lookup(
+      own_start else name_or_term_start(prior_before(in_old_order, shift))
+    ) else {
       found.not_compared.push(shift.name)
       continue
     }
@@ -70,22 +74,33 @@ pub fn working_time(course: Course, previous: Term, term: Term) -> WorkingTime {
   found
 }
 
-// This is chosen in the previous term alone, so that both terms measure from the same thing.
-fn work_start(course: Course, previous: Term, all: [Shift], shift: Shift) -> Phrase {
+// What the deadline's mark says or implies that its work starts from. This is chosen in the
+// previous term alone, so that both terms measure from the same thing.
+fn own_work_start(course: Course, previous: Term, shift: Shift) -> Phrase? {
   mark = course.definition(shift.name)
   if mark.assigned is some(assigned) { return assigned }
 
   anchor = mark.timing.phrase.start.anchor
-  if course.definitions.has(anchor)
-      and previous.dates.get(anchor) is some(date)
-      and date.last < shift.was {
-    return Phrase.of_name(anchor)
+  date = try previous.dates.get(anchor)
+  if course.definitions.has(anchor) and date.last < shift.was {
+    Phrase.of_name(anchor)
+  } else {
+    none
   }
+}
 
-  if all.last_where(other => other.was < shift.was) is some(prior) {
-    return Phrase.of_name(prior.name)
-  }
+// The deadline that came before this one in the previous term.
+fn prior_before(in_old_order: [Shift], shift: Shift) -> Text? {
+  (try in_old_order.last_where(other => other.was < shift.was)).name
+}
 
+// The deadline that comes before it now, or has caught up with it.
+fn prior_now(in_new_order: [Shift], shift: Shift) -> Text? {
+  (try in_new_order.last_where(other => (other.now, other.was) < (shift.now, shift.was))).name
+}
+
+fn name_or_term_start(name: Text?) -> Phrase {
+  if name is some(deadline) { return Phrase.of_name(deadline) }
   start_of_term = Route { anchor: term_name, steps: [:nth(1, :any_day)] }
   Phrase { start: start_of_term, end: start_of_term }
 }

@@ -51,3 +51,8 @@ test "a deadline that the previous calendar can't date is named" {
   expect time_for(`{{deadline a = class before break}} {{deadline b = last class, assigned break}}`)
     == WorkingTime { not_compared: ["a", "b"] }
 }
+
+test "after a swap, the squeezed deadline is the one that now comes second" {
+  expect time_for(`{{deadline a = meeting 3}} {{deadline b = Tuesday of week 2}}`).shorter
+    == ["a: 1 working day after b (Jan 19), down from 5"]
+}
