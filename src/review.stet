@@ -58,7 +58,7 @@ spec fn is_reported(due: [Day], rule: PileRule, last: Int, found: [Pile]) -> Boo
   }
 }
 
-// Dates that fell on a closed day by chance, and deadlines outside every period of the calendar.
+// Dates that fell on a closed day by chance, and deadlines before or after the whole calendar.
 pub fn odd_dates(course: Course, term: Term) -> List<Text> {
   var found = List<Text>()
   for each in course.handouts {
@@ -75,7 +75,8 @@ pub fn odd_dates(course: Course, term: Term) -> List<Text> {
   }
 
   for deadline in term.deadlines(course) {
-    if not term.periods.any(period => period.has(deadline.due)) {
+    if term.periods.all(period => deadline.due < period.first)
+        or term.periods.all(period => deadline.due > period.last) {
       place = course.definition(deadline.name).place
       found.push(
         "{place}: {deadline.name} is due {wording.day_text(deadline.due)}, outside the term"

@@ -47,3 +47,8 @@ test "points out dates that are closed or late by chance, and not by choice" {
     "3:1: essay is due Friday, May 14, outside the term",
   ]
 }
+
+test "the days between the term and finals aren't outside it" {
+  course = course_of([`{{deadline essay = day before finals, stay if closed}}`])
+  expect odd_dates(course, term_of(course, spring_text)).is_empty()
+}
