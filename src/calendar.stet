@@ -50,6 +50,15 @@ pub fn Calendar.is_a(self, kind: Kind, day: Int) -> Bool {
   }
 }
 
+// No day of this kind is outside these days, so a search can stop at their ends.
+pub fn Calendar.horizon(self, kind: Kind) -> Span {
+  if kind is :meeting | :teaching_day {
+    @term
+  } else {
+    Span { first: days.first_day, last: days.last_day }
+  }
+}
+
 // How many days of this kind there are from `first` to `last`, including both.
 pub spec fn Calendar.tally(self, kind: Kind, first: Int, last: Int) -> Int {
   range_list(first, last + 1)
@@ -123,7 +132,7 @@ fn Calendar.week_start(self) -> Weekday {
 // The seven days around this one, or none if they run past the years that a date can have.
 pub fn Calendar.week_of(self, day: Day) -> Span? {
   first = day - (Int(days.weekday_of(day)) - Int(@week_start())).floor_mod(7)
-  Span { first: try Day.of(first), last: try Day.of(first + 6) }
+  Span.between(first, first + 6)
 }
 
 // The nth week in which the span has a teaching day.
@@ -132,8 +141,7 @@ pub fn Calendar.nth_week(self, n: Int, span: Span) -> Span? {
 
   var week = try @week_of(try @nth(1, :teaching_day, span))
   for _ in 1..n {
-    if week.last >= span.last { return none }
-    rest = Span { first: week.last + 1, last: span.last }
+    rest = try Span.between(week.last + 1, span.last)
     week = try @week_of(try @nth(1, :teaching_day, rest))
   }
 

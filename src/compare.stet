@@ -52,7 +52,7 @@ pub fn working_time(course: Course, previous: Term, term: Term) -> WorkingTime {
   in_new_order = in_old_order.sorted_by(shift => shift.now)
   for shift in in_old_order {
     own_start = own_work_start(course, previous, shift)
-    start = own_start else name_or_term_start(prior_now(in_new_order, shift))
+    start = (copy own_start) else name_or_term_start(prior_now(in_new_order, shift))
     old_start = previous.lookup(
       own_start else name_or_term_start(prior_before(in_old_order, shift))
     ) else {

@@ -14,8 +14,10 @@ pub fn Span.of_day(day: Day) -> Span { Span { first: day, last: day } }
 pub fn Span.is_one_day(self) -> Bool { @first == @last }
 pub fn Span.has(self, day: Int) -> Bool { @first <= day <= @last }
 
-pub fn all_after(day: Day) -> Span? { Span { first: try Day.of(day + 1), last: last_day } }
-pub fn all_before(day: Day) -> Span? { Span { first: first_day, last: try Day.of(day - 1) } }
+// Returns none if there are no such days.
+pub fn Span.between(first: Int, last: Int) -> Span? {
+  if first > last { none } else { Span { first: try Day.of(first), last: try Day.of(last) } }
+}
 
 pub table Weekday | title: Str {
   monday          | "Monday"

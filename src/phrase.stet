@@ -54,8 +54,14 @@ fn Step.apply(self, calendar: Calendar, from: Span) -> Span? {
   }
 
   match self {
-    :after(n, kind) => Span.of_day(try calendar.nth(n, kind, try days.all_after(from.last)))
-    :before(n, kind) => Span.of_day(try calendar.nth_last(n, kind, try days.all_before(from.first)))
+    :after(n, kind) => {
+      later = try Span.between(from.last + 1, calendar.horizon(kind).last)
+      Span.of_day(try calendar.nth(n, kind, later))
+    }
+    :before(n, kind) => {
+      earlier = try Span.between(calendar.horizon(kind).first, from.first - 1)
+      Span.of_day(try calendar.nth_last(n, kind, earlier))
+    }
     :nth(n, kind) => Span.of_day(try calendar.nth(n, kind, from))
     :nth_last(n, kind) => Span.of_day(try calendar.nth_last(n, kind, from))
     :nth_week(n) => calendar.nth_week(n, from)
