@@ -22,3 +22,25 @@ The spec leaves these open. Each has the answer that the program gives today.
 6. I'm told of every pile-up, change of order and loss of working time.
 7. My originals are never changed, my prose comes through as I wrote it, and nothing is written
    while any mark has no date.
+
+## Other rules
+- Names ignore case, spacing and "the". One can't hold the word "to", or read as a phrase like
+  "week 3". It's defined once, in a handout or in the calendar.
+- Only the mark that defines an event can give it a direction. A deadline is a single day.
+- "After" a range counts from its last day, and "before" from its first. Work that starts at a range
+  is counted from its last day.
+- Working time is the open days after the work starts, up to and including the deadline.
+- A week is seven days, from the end of the weekend, even if the term starts partway through it.
+- A new tie between two deadlines, or a broken one, is a change of order.
+- Pile-ups that share a deadline are reported as one.
+- A deadline that the previous calendar can't date is listed as not compared, and doesn't stop a run.
+- "Worth a look" lists dates that fell on a closed day by chance, which `stay if closed` quiets, and
+  deadlines before or after the term and all of the calendar's named dates.
+- Nothing in the report changes the exit code.
+- An extra class opens a day of the weekend. On a closed date, a canceled one or outside the term,
+  it's a mistake.
+- Hidden files and names that end in `~` are passed over. A link among the handouts stops the run.
+- `--out` can't hold an input or be inside one. Files there with a handout's name are replaced, and
+  others are listed and kept. A new file gets its original's permissions, and its owner may write it.
+- Each file is replaced whole, but a run that's killed or fails while writing may leave some old and
+  some new. Running it again mends that.
