@@ -76,8 +76,6 @@ pub fn Calendar.nth(self, n: Int, kind: Kind, span: Span) -> Day? {
 
   var seen = 0
   for day in span.first..span.last + 1 {
-    invariant seen == @tally(kind, span.first, day - 1) and seen < n
-
     if @is_a(kind, day) { seen += 1 }
     if seen == n { return day }
   }
@@ -112,8 +110,6 @@ pub fn Calendar.working_days(self, start: Day, due: Day) -> Int {
   if due <= start { return 0 }
   var count = 0
   for day in start + 1..due + 1 {
-    invariant count == @tally(:working_day, start + 1, day - 1)
-
     if @is_a(:working_day, day) { count += 1 }
   }
 

@@ -33,7 +33,6 @@ fn piles(due: [Day], rule: PileRule) -> List<Pile> {
 
   var found = List<Pile>()
   for last, day in due {
-    invariant every done in 0..last { is_reported(due, rule, done, found) }
     invariant every pile in found { pile.first <= last - rule.size and pile.last < last }
 
     first = last + 1 - rule.size

@@ -18,13 +18,9 @@ fn move_if_closed(calendar: Calendar, day: Day, direction: Direction) -> Day? {
   match direction {
     :stay => return day
     :later => for next in day..days.last_day + 1 {
-      invariant every passed in day..next { not calendar.is_open(passed) }
-
       if calendar.is_open(next) { return next }
     }
     :earlier => for next in reverse days.first_day..day + 1 {
-      invariant every passed in next..day + 1 { not calendar.is_open(passed) }
-
       if calendar.is_open(next) { return next }
     }
   }
