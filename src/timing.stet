@@ -63,6 +63,12 @@ fn Timing.settle(self, calendar: Calendar, landed: Span) -> Outcome {
 }
 
 pub fn Timing.from_anchors(self, calendar: Calendar, start: Span, end: Span) -> Outcome {
+  claim if result is :dated(date) {
+    @phrase.evaluate(calendar, start, end) is :dated(landed)
+      and is_fair_move(calendar, landed.first, date.first, @if_closed)
+      and (not @is_deadline or @if_closed is some(:stay) or calendar.is_open(date.first))
+  }
+
   landing = @phrase.evaluate(calendar, start, end)
   if landing is :dated(landed) { @settle(calendar, landed) } else { landing }
 }
