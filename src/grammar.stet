@@ -116,7 +116,7 @@ fn steps_away(words: [Text], is_after: Bool) -> List<Step>? {
   (n, kind) = try distance(if is_inclusive { words[..words.size - 2] } else { words }, is_after)
   var steps: List<Step> = [if is_after { :after(n, kind) } else { :before(n, kind) }]
 
-  // Backing up by a day first lets the day itself count.
+  // Backing up by a day first lets the day itself count, or every day of a range.
   if is_inclusive {
     steps.push(if is_after { :before(1, :any_day) } else { :after(1, :any_day) })
   }

@@ -51,6 +51,23 @@ test "a break is counted from its nearer end" {
   expect meaning("start of break") == "Mar 8" and meaning("end of break") == "Mar 12"
 }
 
+test "\"on or after\" a range counts from its first day, and \"on or before\" from its last" {
+  expect meaning("day on or after the break") == "Mar 8"
+  expect meaning("day on or before the break") == "Mar 12"
+  expect meaning("Wednesday on or after the break") == "Mar 10"
+  expect meaning("Wednesday on or before the break") == "Mar 10"
+  expect meaning("second meeting on or after week 3") == "Jan 27"
+  expect meaning("second-to-last meeting on or before week 3") == "Jan 25"
+
+  // The count goes on past the range's other end.
+  expect meaning("meeting on or after the break") == "Mar 15"
+  expect meaning("meeting on or before the break") == "Mar 3"
+
+  // Without "on or", the range itself is left out.
+  expect meaning("Wednesday after the break") == "Mar 17"
+  expect meaning("Wednesday before the break") == "Mar 3"
+}
+
 test "a range runs forward" {
   expect meaning("proposal to 2 days after proposal") == "Jan 27–29"
   expect meaning("week 1 to break") == "Jan 11 – Mar 12"
