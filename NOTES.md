@@ -6,6 +6,8 @@ The spec leaves these open. Each has the answer that the program gives today.
   on which this class meets is a "meeting".
 - **What if a deadline lands on a closed day and declares no direction?** That's a mistake to mend.
   The program neither picks a direction nor leaves the deadline there.
+- **What if the class meets on a day of the weekend?** That's a mistake in the calendar, which has to
+  say what the weekend really is. The program neither drops those meetings nor opens the day.
 - **Does a week-long break have a week number?** No. A week with no teaching day isn't counted.
 - **How many deadlines make a pile-up?** Two in three days running, unless the command says otherwise.
 - **What is "before"?** Today's marks on the previous term's calendar. Old output isn't read.

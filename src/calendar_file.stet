@@ -13,8 +13,8 @@ pub data CalendarFile { calendar: Calendar, periods: Map<Text, Span>, titles: Ma
 
 // What the lines so far have said.
 type Draft {
-  meets_on: List<Weekday>? = none,
-  weekend: List<Weekday>? = none,
+  meets_on: (List<Weekday>, Place)? = none,
+  weekend: (List<Weekday>, Place)? = none,
   holidays: List<Span> = [],
   canceled_classes: List<Span> = [],
   extra_classes: List<(Span, Place)> = [],
@@ -33,17 +33,24 @@ pub fn parse(file: Str, text: Str) -> CalendarFile {
   }
 
   remark.stop_if_any(mistakes)
+  term = draft.periods.get(term_name) else fail missing_line(file, "term: 2027-01-11 to 2027-04-30")
+  (meets_on, meets_place) = draft.meets_on else fail missing_line(file, "meets: Monday, Wednesday")
   calendar = Calendar {
-    term: draft.periods.get(term_name)
-      else fail missing_line(file, "term: 2027-01-11 to 2027-04-30"),
-    meets_on: draft.meets_on else fail missing_line(file, "meets: Monday, Wednesday"),
-    weekend: draft.weekend else [:saturday, :sunday],
+    term,
+    meets_on,
+    weekend: draft.weekend?.0 else [:saturday, :sunday],
     holidays: draft.holidays,
     canceled_classes: draft.canceled_classes,
     extra_classes: draft.extra_classes.map(((span, _)) => span),
   }
 
-  // Dropping such a class in silence would shift the number of every meeting after it.
+  // Dropping a class in silence would shift the number of every meeting after it.
+  if meets_on.first_where(weekday => calendar.weekend.has(weekday)) is some(weekday) {
+    message = "the class meets on {weekday.title}, which is closed as part of the weekend. "
+      + `Add or change the "weekend:" line`
+    mistakes.push(Remark { place: meets_place, message })
+  }
+
   for (span, place) in draft.extra_classes {
     if calendar.nth(span.last - span.first + 1, :meeting, span) is none {
       message = "this extra class is outside the term, on a closed day or canceled"
@@ -65,8 +72,8 @@ fn Draft.read_line(edit self, line: Str, place: Place) {
   words = grammar.words_of(label)
   match words {
     ["term"] => _ = @add_period(term_name, value)
-    ["meets"] => set_weekdays(edit @meets_on, value)
-    ["weekend"] => set_weekdays(edit @weekend, value)
+    ["meets"] => set_weekdays(edit @meets_on, value, place)
+    ["weekend"] => set_weekdays(edit @weekend, value, place)
     ["closed"] => @holidays.push(parse_dates(value).0)
     ["closed", ..] => {
       span = @add_period(grammar.parse_name(words[1..].join(" ")), value)
@@ -93,7 +100,7 @@ fn Draft.add_period(edit self, name: Str, value: Str) -> Span {
   span
 }
 
-fn set_weekdays(edit setting: List<Weekday>?, value: Str) {
+fn set_weekdays(edit setting: (List<Weekday>, Place)?, value: Str, place: Place) {
   if setting is not none {
     fail Unreadable { message: "these weekdays were already given" }
   }
@@ -112,7 +119,7 @@ fn set_weekdays(edit setting: List<Weekday>?, value: Str) {
     }
   }
 
-  setting = weekdays
+  setting = (weekdays, place)
 }
 
 // Reads one date or a range, and the quoted title that may follow.

@@ -61,3 +61,15 @@ test "refuses an extra class that couldn't meet" {
   expect mistakes_in("extra class: {each("2027-01-18", "2026-01-14")}\n{spring_text}")
     == ["cal:1: this extra class is outside the term, on a closed day or canceled"]
 }
+
+test "refuses a class that meets on the weekend, in place of leaving those meetings out" {
+  text = "term: 2027-01-11 to 2027-04-30\nmeets: Tuesday, Saturday"
+  expect mistakes_in(text) == [
+    `cal:2: the class meets on Saturday, which is closed as part of the weekend. `
+      + `Add or change the "weekend:" line`,
+  ]
+  expect mistakes_in("{text}\nweekend: Tuesday").size == 1
+
+  calendar = parse("cal", "{text}\nweekend: Sunday").calendar
+  expect calendar.nth(2, :meeting, calendar.term) == helpers.day("2027-01-16")
+}
