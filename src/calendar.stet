@@ -16,8 +16,16 @@ pub type Kind = any_day | working_day | teaching_day | meeting | weekday(Weekday
 pub fn Calendar.is_holiday(self, day: Int) -> Bool { @holidays.any(span => span.has(day)) }
 fn Calendar.has_extra_class(self, day: Int) -> Bool { @extra_classes.any(span => span.has(day)) }
 
+// The claims use this in place of the code's own tests, so that they can't share a slip.
+pub spec fn covers(spans: [Span], day: Int) -> Bool {
+  any span in spans { span.first <= day <= span.last }
+}
+
 // A make-up class opens a day of the weekend, but nothing opens a holiday.
 pub fn Calendar.is_open(self, day: Int) -> Bool {
+  claim result
+    == (not covers(@holidays, day)
+      and (covers(@extra_classes, day) or not @weekend.has(days.weekday_of(day))))
   claim if result {
     every holiday in @holidays { day < holiday.first or day > holiday.last }
   }
@@ -41,6 +49,21 @@ pub fn Calendar.is_a(self, kind: Kind, day: Int) -> Bool {
       and (every off in @canceled_classes { day < off.first or day > off.last })
   }
 
+  // Each day that the class really meets is a meeting, and no other day is.
+  claim if kind is :meeting {
+    result
+      == (@term.first <= day <= @term.last
+        and not covers(@holidays, day)
+        and not covers(@canceled_classes, day)
+        and (covers(@extra_classes, day)
+          or (@meets_on.has(days.weekday_of(day)) and not @weekend.has(days.weekday_of(day)))))
+  }
+
+  claim if kind is :working_day { result == @is_open(day) }
+  claim if kind is :teaching_day {
+    result == (@term.first <= day <= @term.last and @is_open(day))
+  }
+
   match kind {
     :any_day => true
     :working_day => @is_open(day)
@@ -52,6 +75,8 @@ pub fn Calendar.is_a(self, kind: Kind, day: Int) -> Bool {
 
 // No day of this kind is outside these days, so a search can stop at their ends.
 pub fn Calendar.horizon(self, kind: Kind) -> Span {
+  claim every day: Day { not @is_a(kind, day) or result.first <= day <= result.last }
+
   if kind is :meeting | :teaching_day {
     @term
   } else {

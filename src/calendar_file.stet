@@ -2,7 +2,7 @@
 //
 //     meets: Monday, Wednesday
 //     closed midterm break: 2027-03-08 to 2027-03-12 "Spring Break"
-import ./calendar { Calendar }
+import ./calendar { Calendar, covers }
 import ./days { Day, Span, Weekday }
 import ./grammar { Unreadable }
 import ./phrase { term_name }
@@ -23,6 +23,8 @@ type Draft {
 }
 
 pub fn parse(file: Str, text: Str) -> CalendarFile {
+  claim if succeeds { loses_no_class(result.calendar) }
+
   var draft = Draft {}, mistakes = List<Remark>()
   for index, whole_line in text.trim_prefix("\u{feff}").lines() {
     line = whole_line.trim()
@@ -51,8 +53,13 @@ pub fn parse(file: Str, text: Str) -> CalendarFile {
     mistakes.push(Remark { place: meets_place, message })
   }
 
-  for (span, place) in draft.extra_classes {
-    if calendar.nth(span.last - span.first + 1, :meeting, span) is none {
+  for at, (span, place) in draft.extra_classes {
+    invariant if mistakes.is_empty() {
+      (every weekday in meets_on { not calendar.weekend.has(weekday) })
+        and every earlier in 0..at { meets_throughout(calendar, calendar.extra_classes[earlier]) }
+    }
+
+    if not meets_throughout(calendar, span) {
       message = "this extra class is outside the term, on a closed day or canceled"
       mistakes.push(Remark { place, message })
     }
@@ -60,6 +67,22 @@ pub fn parse(file: Str, text: Str) -> CalendarFile {
 
   remark.stop_if_any(mistakes)
   CalendarFile { calendar, periods: draft.periods, titles: draft.titles }
+}
+
+fn meets_throughout(calendar: Calendar, span: Span) -> Bool {
+  every day in span.first..span.last + 1 { calendar.is_a(:meeting, day) }
+}
+
+// Every extra class is a meeting, and so is every usual one in the term, unless it's called off.
+spec fn loses_no_class(calendar: Calendar) -> Bool {
+  every day: Day {
+    is_usual = calendar.term.first <= day <= calendar.term.last
+      and calendar.meets_on.has(days.weekday_of(day))
+    is_called_off = covers(calendar.holidays, day) or covers(calendar.canceled_classes, day)
+    if covers(calendar.extra_classes, day) or (is_usual and not is_called_off) {
+      calendar.is_a(:meeting, day)
+    }
+  }
 }
 
 fn missing_line(file: Str, example: Str) -> remark.Mistakes {

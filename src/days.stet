@@ -30,6 +30,8 @@ pub table Weekday | title: Str {
 }
 
 pub fn weekday_of(day: Int) -> Weekday {
+  claim Int(result) == (day - 4).floor_mod(7)  // January 5, 1970 was a Monday.
+
   Weekday.all[(day.floor_mod(7) + Int(Weekday.thursday)) % 7]  // Day 0 was a Thursday.
 }
 

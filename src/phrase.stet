@@ -53,6 +53,30 @@ fn Step.apply(self, calendar: Calendar, from: Span) -> Span? {
       and calendar.tally(kind, to.first, from.first - 1) == n
   }
 
+  // "The fifth meeting" has exactly four before it, and has a date unless there are fewer than
+  // five.
+  claim if self is :nth(n, kind) {
+    if result is some(to) {
+      to.is_one_day()
+        and from.first <= to.first <= from.last
+        and calendar.is_a(kind, to.first)
+        and calendar.tally(kind, from.first, to.first) == n
+    } else {
+      calendar.tally(kind, from.first, from.last) < n
+    }
+  }
+
+  claim if self is :nth_last(n, kind) {
+    if result is some(to) {
+      to.is_one_day()
+        and from.first <= to.first <= from.last
+        and calendar.is_a(kind, to.first)
+        and calendar.tally(kind, to.first, from.last) == n
+    } else {
+      calendar.tally(kind, from.first, from.last) < n
+    }
+  }
+
   match self {
     :after(n, kind) => {
       later = try Span.between(from.last + 1, calendar.horizon(kind).last)
@@ -71,6 +95,7 @@ fn Step.apply(self, calendar: Calendar, from: Span) -> Span? {
 
 fn Route.follow(self, calendar: Calendar, anchor: Span) -> Span? {
   claim if @steps.is_empty() { result == anchor }
+  claim if @steps is [step] { result == step.apply(calendar, anchor) }
 
   var reached = anchor
   for step in @steps { reached = try step.apply(calendar, reached) }
@@ -87,6 +112,15 @@ pub type Outcome =
 
 // Takes the dates of the two routes' anchors.
 pub fn Phrase.evaluate(self, calendar: Calendar, start_anchor: Span, end_anchor: Span) -> Outcome {
+  // A phrase of one step, such as "the fifth meeting", comes to just what that step gives.
+  claim if @start == @end and start_anchor == end_anchor and @start.steps is [step] {
+    if step.apply(calendar, start_anchor) is some(date) {
+      result == :dated(date)
+    } else {
+      result is :no_such_day
+    }
+  }
+
   start = @start.follow(calendar, start_anchor) else return :no_such_day
   end = @end.follow(calendar, end_anchor) else return :no_such_day
   if end.last < start.first { return :backwards(start.first, end.last) }
