@@ -34,7 +34,9 @@ The spec leaves these open. Each has the answer that the program gives today.
   can land inside it.
 - Work that starts at a range is counted from its last day.
 - Working time is the open days after the work starts, up to and including the deadline.
-- A week is seven days, from the end of the weekend, even if the term starts partway through it.
+- A week is seven days, from the end of the weekend, even if the term starts partway through it. If
+  the weekend has several parts, it starts after the one that ends first, from Sunday on.
+- "The week of" a range is the week of its first day.
 - A new tie between two deadlines, or a broken one, is a change of order.
 - Pile-ups that share a deadline are reported as one.
 - A deadline that the previous calendar can't date is listed as not compared, and doesn't stop a run.

@@ -1,0 +1,113 @@
+// Draws calendars and courses for the model from a seed. Drawn straight from their types, nearly
+// all courses would be circular, and nearly all calendars refused.
+import random { Rng }
+import ./model { Base, Event, Model, Move, Run, Semester, Unit, Weekend, When, Words }
+
+// A course on a spring calendar, and the same course on the fall one before it.
+pub fn two_terms(seed: u64) -> (Model, Model) {
+  var rng = random.new(seed)
+  count = 1 + rng.below(9)
+  var events = List.filled_by(count, id => event(edit rng, id, count))
+  rng.shuffle(edit events)
+  (
+    Model { semester: semester(edit rng, 0), events },
+    Model { semester: semester(edit rng, -161), events },
+  )
+}
+
+fn one_in(edit rng: Rng, n: Int) -> Bool { rng.below(n) == 0 }
+
+fn run_in(edit rng: Rng, term: Run, longest: Int) -> Run {
+  first = term.first - 3 + rng.below(term.last - term.first + 7)
+  Run { first, last: first + rng.below(longest) }
+}
+
+fn runs_in(edit rng: Rng, term: Run, longest: Int) -> List<Run> {
+  List.filled_by(rng.below(5), _ => run_in(edit rng, term, longest))
+}
+
+fn semester(edit rng: Rng, near: Int) -> Semester {
+  first = near + rng.below(7)
+  term = Run { first, last: first + 24 + rng.below(25) }
+  weekend = if one_in(edit rng, 3) { Weekend.usual } else { Weekend.all[rng.below(8)] }
+  var weekdays = Run { first: 0, last: 6 }.days().filter(day => not weekend.has(day))
+  rng.shuffle(edit weekdays)
+  var drawn = Semester {
+    term,
+    weekend,
+    meets: weekdays.first_items(1 + rng.below(3)),
+    recess: if one_in(edit rng, 8) { none } else { run_in(edit rng, term, 14) },
+    finals: if one_in(edit rng, 8) {
+      none
+    } else {
+      Run { first: term.last + 3, last: term.last + 8 }
+    },
+    closed: runs_in(edit rng, term, 3),
+    canceled: runs_in(edit rng, term, 4),
+    extra: [],
+  }
+
+  // The program refuses an extra class that's outside the term, closed or canceled.
+  always_open = Semester { ..drawn, weekend: :no_days, meets: [0, 1, 2, 3, 4, 5, 6] }
+  drawn.extra =
+    runs_in(edit rng, term, 2).filter(run => always_open.all(:meeting, run) == run.days())
+  drawn
+}
+
+fn event(edit rng: Rng, id: Int, count: Int) -> Event {
+  is_deadline = not one_in(edit rng, 4)
+  usually_moves = is_deadline != one_in(edit rng, 6)
+  Event {
+    id,
+    when: when(edit rng, id, count),
+    until: if one_in(edit rng, if is_deadline { 20 } else { 2 }) {
+      when(edit rng, id, count)
+    } else {
+      none
+    },
+    if_closed: if usually_moves { Move.all[rng.below(3)] } else { none },
+    is_deadline,
+    assigned: if is_deadline and one_in(edit rng, 4) { when(edit rng, id, count) } else { none },
+  }
+}
+
+fn when(edit rng: Rng, id: Int, count: Int) -> When {
+  base: Base = match rng.below(12) {
+    0 => :term
+    1 => :recess
+    2 => :finals
+    3 | 4 => :meeting(1 + rng.below(9))
+    5 | 6 => :week(1 + rng.below(5))
+    7 => :event(rng.below(count))  // This may close a circle.
+    else => if id == 0 { :meeting(1) } else { :event(rng.below(id)) }
+  }
+
+  When { words: List.filled_by([0, 1, 1, 1, 1, 2][rng.below(6)], _ => words(edit rng)), base }
+}
+
+fn words(edit rng: Rng) -> Words {
+  n = 1 + rng.below(if one_in(edit rng, 4) { 9 } else { 2 })
+  unit: Unit = match rng.below(5) {
+    0 => :day
+    1 => :working_day
+    2 => :teaching_day
+    3 => :meeting
+    else => :weekday(rng.below(7))
+  }
+
+  match rng.below(16) {
+    0 => :nth(n, unit)
+    1 => :nth_to_last(n, unit)
+    2 => :start
+    3 => :end
+    4 => :nth_week(n)
+    5 => :last_week
+    6 => :week
+    7 | 8 => :before(n, unit)
+    9 => :on_or_after(n, unit)
+    10 => :on_or_before(n, unit)
+    11 => :weeks_after(n)
+    12 => :weeks_before(n)
+    else => :after(n, unit)
+  }
+}
