@@ -37,9 +37,15 @@ The spec leaves these open. Each has the answer that the program gives today.
 - A week is seven days, from the end of the weekend, even if the term starts partway through it. If
   the weekend has several parts, it starts after the one that ends first, from Sunday on.
 - "The week of" a range is the week of its first day.
+- The event that a deadline is counted from starts its work only if it's a handout's event, and came
+  earlier in the previous term. Otherwise each term counts from its own deadline before, or from its
+  first day. A deadline that another has caught up with has no working time.
 - A new tie between two deadlines, or a broken one, is a change of order.
 - Pile-ups that share a deadline are reported as one.
 - A deadline that the previous calendar can't date is listed as not compared, and doesn't stop a run.
+  In neither term is it "the deadline before" another. One whose `assigned` date is missing is listed
+  too, but its order is still compared.
+- If the previous calendar has an event's name as one of its own, its date there is the one compared.
 - "Worth a look" lists dates that fell on a closed day by chance, which `stay if closed` quiets, and
   deadlines before or after the term and all of the calendar's named dates.
 - Nothing in the report changes the exit code.

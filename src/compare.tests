@@ -1,4 +1,6 @@
+import ./draw
 import ./helpers { course_of, spring_text, term_of }
+import ./model_report
 
 // The same term without its holidays.
 const previous_text = "term: 2027-01-11 to 2027-04-30\nmeets: Monday, Wednesday"
@@ -55,4 +57,47 @@ test "a deadline that the previous calendar can't date is named" {
 test "after a swap, the squeezed deadline is the one that now comes second" {
   expect time_for(`{{deadline a = meeting 3}} {{deadline b = Tuesday of week 2}}`).shorter
     == ["a: 1 working day after b (Jan 19), down from 5"]
+}
+
+test "each term's working days are counted from its own start, by its own weekend" {
+  course = course_of([`{{deadline a = Thursday of week 2}}`])
+  fall = "term: 2026-08-31 to 2026-12-11\nmeets: Tuesday\nweekend: Sunday"
+  late_spring = "term: 2027-01-13 to 2027-04-30\nmeets: Tuesday"
+  expect working_time(course, term_of(course, fall), term_of(course, late_spring)).shorter
+    == ["a: 6 working days after Jan 13, down from 9"]
+}
+
+test "a deadline that isn't compared doesn't start another's work" {
+  expect time_for(`{{deadline a = day after break, later if closed}} {{deadline b = meeting 20}}`)
+    == WorkingTime { not_compared: ["a"] }
+}
+
+test "a deadline whose name the previous calendar has is compared with that date" {
+  course = course_of([`{{deadline exam = meeting 2}}`])
+  previous = term_of(course, "{previous_text}\nperiod exam: 2027-01-15")
+  expect working_time(course, previous, term_of(course, spring_text)).shorter
+    == ["exam: 2 working days after Jan 11, down from 4"]
+}
+
+test "every change of order and loss of time is the model's, across two calendars" (seed: u64) {
+  (now, was) = draw.mended_terms(seed)
+  course = course_of(now.handouts())
+  (term, previous) = (term_of(course, now.semester.text()), term_of(course, was.semester.text()))
+  expect order_changes(course, previous, term) == model_report.order_changes(now, was)
+  expect working_time(course, previous, term) == WorkingTime {
+    shorter: model_report.less_time(now, was),
+    not_compared: model_report.not_compared(now, was),
+  }
+
+  // The same calendar twice changes nothing.
+  expect order_changes(course, term, term).is_empty()
+  expect working_time(course, term, term) == WorkingTime {}
+}
+
+test "the drawn courses often have something to report" {
+  drawn = List.filled_by(200, seed => draw.mended_terms(u64(seed)))
+  expect drawn.count(((now, was)) => not model_report.order_changes(now, was).is_empty()) >= 20
+  expect drawn.count(((now, was)) => not model_report.less_time(now, was).is_empty()) >= 20
+  expect drawn.count(((now, was)) => not model_report.not_compared(now, was).is_empty()) >= 20
+  expect drawn.count(((now, _)) => not model_report.piles(now, 2, 3).is_empty()) >= 20
 }

@@ -6,13 +6,20 @@ import ./model { Base, Event, Model, Move, Run, Semester, Unit, Weekend, When, W
 // A course on a spring calendar, and the same course on the fall one before it.
 pub fn two_terms(seed: u64) -> (Model, Model) {
   var rng = random.new(seed)
-  count = 1 + rng.below(9)
+  count = 1 + rng.below(16)
   var events = List.filled_by(count, id => event(edit rng, id, count))
   rng.shuffle(edit events)
   (
     Model { semester: semester(edit rng, 0), events },
     Model { semester: semester(edit rng, -161), events },
   )
+}
+
+// The same, with only the marks that spring can fill in. Fall may still lack some of their dates.
+pub fn mended_terms(seed: u64) -> (Model, Model) {
+  (spring, fall) = two_terms(seed)
+  mended = spring.mended()
+  (mended, Model { ..fall, events: mended.events })
 }
 
 fn one_in(edit rng: Rng, n: Int) -> Bool { rng.below(n) == 0 }
@@ -72,6 +79,11 @@ fn event(edit rng: Rng, id: Int, count: Int) -> Event {
 }
 
 fn when(edit rng: Rng, id: Int, count: Int) -> When {
+  // Days of a numbered week and numbered meetings are what pass each other from term to term.
+  if one_in(edit rng, 5) {
+    return When { words: [:nth(1, :weekday(rng.below(7)))], base: :week(1 + rng.below(4)) }
+  }
+
   base: Base = match rng.below(12) {
     0 => :term
     1 => :recess

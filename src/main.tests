@@ -2,7 +2,9 @@
 import server/scenarios {
   CommandResult, check_concurrent, main_host, read_file, read_file_bytes, run_command, write_file,
 }
+import ./draw
 import ./helpers { spring_text }
+import ./model_report
 
 const proposal = `Due {{deadline proposal = Monday of week 2, later if closed}}.`
 
@@ -152,5 +154,35 @@ test "compares with the previous term" with scenarios {
 
       """
     expect run_command("in -c spring -p fall").stdout.ends_with(expected)
+  })
+}
+
+// The lines under a heading of the report.
+fn section(report: Str, title: Str) -> List<Text> {
+  rest = report.cut_text("\n{title}:\n").1 else ""
+  rest.cut_text("\n\n").0.lines().map(line => "{line.trim()}")
+}
+
+test "a generated course gets the model's report and handouts" (seed: u64) with scenarios {
+  (now, was) = draw.mended_terms(seed)
+  (size, width) = (2 + Int(seed % 2), 1 + Int(seed % 7))
+  (handouts, spring, fall) = (now.handouts(), now.semester.text(), was.semester.text())
+  scenarios.run(main, autostart: false, () => {
+    write_file("spring", spring)
+    write_file("fall", fall)
+    write_file("in/a/x.md", handouts[0])
+    write_file("in/b/x.md", handouts[1])
+    result = run_command("in -c spring -p fall -o out --pile-up {size} --pile-up-days {width}")
+    expect result.exit_code == 0
+
+    report = result.stdout
+    expect section(report, "Pile-ups").map(line => "{line.cut_text(": ").1 else ""}")
+      == model_report.piles(now, size, width)
+    expect section(report, "Changes of order") == model_report.order_changes(now, was)
+    expect section(report, "Less working time") == model_report.less_time(now, was)
+    expect section(report, "Not compared, as the previous calendar lacks a date")
+      == model_report.not_compared(now, was)
+    expect read_file("out/a/x.md") == now.filled() and read_file("out/b/x.md") == now.filled()
+    expect read_file("in/a/x.md") == handouts[0] and read_file("in/b/x.md") == handouts[1]
   })
 }

@@ -1,0 +1,118 @@
+// What the slow model says that the report should hold. Each takes a course that has been mended.
+import time
+import ./model { Event, Model, Run, date_of }
+
+fn short(day: Int) -> Text {
+  date = date_of(day)
+  "{time.month_names[date.month - 1].first_bytes(3)} {date.day}"
+}
+
+data Due { event: Event, position: Int, was: Int, now: Int }
+
+// The deadlines that have a date in both terms, in their old order.
+fn deadlines(now: Model, was: Model) -> List<Due> {
+  var found = List<Due>()
+  for position, event in now.events {
+    if event.is_deadline and now.date(event) is some(new) and was.date(event) is some(before) {
+      found.push(Due { event, position, was: before.last, now: new.last })
+    }
+  }
+
+  found.sorted_by(due => (due.was, due.position))
+}
+
+// The members of each pile-up. Every window of days is tried, and those that overlap are joined.
+pub fn piles(now: Model, size: Int, width: Int) -> List<Text> {
+  all = deadlines(now, now)
+  var groups = List<List<Text>>()
+  for first in (all.first()?.now else 0)..=(all.last()?.now else 0) {
+    members = all
+      .filter(due => first <= due.now < first + width)
+      .map(due => "e{due.event.id} ({short(due.now)})")
+    if members.size < size { continue }
+    if not groups.any(group => group.has(members[0])) { groups.push([]) }
+    for member in members { groups[groups.size - 1].push_unique(member) }
+  }
+
+  groups.map(group => group.join(", "))
+}
+
+fn relation(a: Int, b: Int) -> Str {
+  ["before", "on the same day as", "after"][(a - b).sign() + 1]
+}
+
+pub fn order_changes(now: Model, was: Model) -> List<Text> {
+  all = deadlines(now, was)
+  var lines = List<Text>()
+  for i, a in all {
+    for j, b in all {
+      if i < j and relation(a.was, b.was) != relation(a.now, b.now) {
+        lines.push(
+          "e{a.event.id} ({short(a.now)}) is now {relation(a.now, b.now)} "
+            + "e{b.event.id} ({short(b.now)}), and was {relation(a.was, b.was)} it"
+        )
+      }
+    }
+  }
+
+  lines
+}
+
+// When a deadline's work started in each term, and what the report calls that now.
+data Start { was: Int, now: Int, event: Int? }
+
+fn start_of(now: Model, was: Model, due: Due) -> Start? {
+  if due.event.assigned is some(when) {
+    event = if when.words.is_empty() and when.base is :event(id) { some(id) } else { none }
+    return Start { was: (try was.find(when)).last, now: (try now.find(when)).last, event }
+  }
+
+  if due.event.when.base is :event(id) {
+    anchor = try now.events.first_where(event => event.id == id)
+    day = (try was.date(anchor)).last
+    if day < due.was {
+      return Start { was: day, now: (try now.date(anchor)).last, event: id }
+    }
+  }
+
+  all = deadlines(now, was)
+  came_before = all.filter(other => other.was < due.was).map(other => other.was).max()
+  comes_before = all
+    .filter(other => other.now < due.now or (other.now == due.now and other.was < due.was))
+    .max_by(other => (other.now, other.was, other.position))
+  Start {
+    was: came_before else was.semester.term.first,
+    now: comes_before?.now else now.semester.term.first,
+    event: comes_before?.event.id,
+  }
+}
+
+pub fn less_time(now: Model, was: Model) -> List<Text> {
+  deadlines(now, was).filter_map(due => {
+    start = try start_of(now, was, due)
+    had = was.semester.all(:working_day, Run { first: start.was + 1, last: due.was }).size
+    has = now.semester.all(:working_day, Run { first: start.now + 1, last: due.now }).size
+    if has >= had { return none }
+
+    since = match start.event {
+      some(id) => "e{id} ({short(start.now)})"
+      none if due.event.assigned is some(when) and when.words.is_empty() => match when.base {
+        :term => "term ({short(start.now)})"
+        :recess => "break ({short(start.now)})"
+        :finals => "finals ({short(start.now)})"
+        else => short(start.now)
+      }
+      none => short(start.now)
+    }
+
+    plural = if has == 1 { "" } else { "s" }
+    some("e{due.event.id}: {has} working day{plural} after {since}, down from {had}")
+  })
+}
+
+// First the deadlines that had no date, and then those whose work had no start.
+pub fn not_compared(now: Model, was: Model) -> List<Text> {
+  undated = deadlines(now, now).filter(due => was.date(due.event) is none)
+  unstarted = deadlines(now, was).filter(due => start_of(now, was, due) is none)
+  (undated + unstarted).map(due => "e{due.event.id}")
+}
