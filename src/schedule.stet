@@ -1,10 +1,8 @@
 // Gives dates to named events that depend on one another.
-import graph { Graph }
 import ./calendar { Calendar }
+import ./dependencies { Circle, Events, is_circle, is_circular, is_named, misses_no_circle }
 import ./phrase { Outcome }
 import ./timing { Dates, Timing }
-
-pub type Events = Map<Text, Timing>
 
 // Returns the calendar's own periods, and the date of each event that can have one.
 pub fn resolve(calendar: Calendar, periods: Dates, events: Events) -> Dates {
@@ -19,10 +17,26 @@ pub fn resolve(calendar: Calendar, periods: Dates, events: Events) -> Dates {
     }
   }
 
+  // No event goes without a date if its definition gives one.
+  claim every name, timing in events {
+    if timing.outcome(calendar, result) is some(:dated(_)) { result.has(name) }
+  }
+
   claim no_circle_is_dated(events, result)
 
   var dates = periods
-  for next in dependencies_first(events) {
+  sorted = dependencies.sort(events)
+  prove every name: Text {
+    if is_named(sorted.circles, name) {
+      events.get(name) is some(timing)
+        and (is_named(sorted.circles, timing.phrase.start.anchor)
+          or is_named(sorted.circles, timing.phrase.end.anchor))
+    }
+  } by {
+    dependencies.circles_are_closed(events, sorted.circles, name)
+  }
+
+  for at in 0..sorted.order.size {
     invariant every name, span in periods { dates.get(name) == span }
     invariant every name, _ in dates { periods.has(name) or events.has(name) }
     invariant every name, timing in events {
@@ -32,20 +46,21 @@ pub fn resolve(calendar: Calendar, periods: Dates, events: Events) -> Dates {
     }
 
     invariant no_circle_is_dated(events, dates)
+    invariant every name, _ in dates { not is_named(sorted.circles, name) }
+    invariant every name, timing in events {
+      if sorted.order.position(name) is some(done)
+          and done < at
+          and timing.outcome(calendar, dates) is some(:dated(_)) {
+        dates.has(name)
+      }
+    }
 
+    next = sorted.order.key_at(at)
     definition = events.get(next) else panic("only events are ordered")
     if definition.outcome(calendar, dates) is some(:dated(found)) { dates[next] = found }
   }
 
   dates
-}
-
-// Each of these events depends on one of them, so they form a circle or lead into one.
-spec fn is_circular(events: Events, names: Set<Text>) -> Bool {
-  every name in names {
-    events.get(name) is some(timing)
-      and (names.has(timing.phrase.start.anchor) or names.has(timing.phrase.end.anchor))
-  }
 }
 
 spec fn no_circle_is_dated(events: Events, dates: Dates) -> Bool {
@@ -56,31 +71,20 @@ spec fn no_circle_is_dated(events: Events, dates: Dates) -> Bool {
   }
 }
 
-// Node n is the nth event, and an edge leads to each event that it depends on.
-fn dependency_graph(events: Events) -> Graph {
-  var nodes = Map<Text, Int>()
-  for node, name in events.keys() { nodes[name] = node }
-  Graph.of_lists(
-    events.map((_, timing) => timing.phrase.anchors().filter_map(name => nodes.get(name)))
-  )
+// Each circle starts at the event that's defined first.
+pub fn circles(events: Events) -> List<Circle> {
+  claim every circle in result { is_circle(events, circle) }
+  claim misses_no_circle(events, result)
+
+  dependencies.sort(events).circles.map(circle => from_first_defined(events, circle))
 }
 
-fn dependencies_first(events: Events) -> List<Text> {
-  names = events.keys()
-  dependency_graph(events).strongly_connected_components().order.map(node => names[node])
-}
-
-// One circle from each knot of events that depend on one another, such as [a, b, a].
-pub fn circles(events: Events) -> List<List<Text>> {
-  (names, dependencies) = (events.keys(), dependency_graph(events))
-  knots = dependencies.strongly_connected_components()
-  var found = List<List<Text>>(), seen_knots = Set<u32>()
-  for node in 0..names.size {
-    if dependencies.is_on_cycle(knots, node) and seen_knots.add(knots.labels[node]) {
-      path = dependencies.shortest_path(node, other => other == node) else panic("it's on a cycle")
-      found.push(path.map(step => names[step]))
-    }
+fn from_first_defined(events: Events, circle: Circle) -> Circle {
+  claim if is_circle(events, circle) {
+    is_circle(events, result) and every name in circle { result.has(name) }
   }
 
-  found
+  at = circle.find_min_by(name => events.position(name) else panic("a circle is made of events"))
+    else panic("a circle has an event")
+  (copy circle[at..]) + circle[1..at + 1]
 }

@@ -47,3 +47,9 @@ test "a circle may pass through the end of a range" {
 test "two ways to one event aren't a circle" {
   expect circles(deadlines([("a", "b to c"), ("b", "d"), ("c", "d"), ("d", "term")])).is_empty()
 }
+
+test "circles that are tangled together are each named, unless they share an event" {
+  expect circles(deadlines([("a", "b to c"), ("b", "a"), ("c", "d"), ("d", "c to a")]))
+    == [["a", "b", "a"], ["c", "d", "c"]]
+  expect circles(deadlines([("a", "b to c"), ("b", "a"), ("c", "a")])) == [["a", "b", "a"]]
+}

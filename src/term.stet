@@ -3,6 +3,7 @@ import ./calendar { Calendar }
 import ./calendar_file { CalendarFile }
 import ./course { Course }
 import ./days { Day, Span }
+import ./dependencies { Events }
 import ./phrase { Phrase }
 import ./remark { Remark }
 import ./schedule
@@ -19,7 +20,7 @@ pub data Term {
 
 // This can't fail, because the previous term is worth comparing with even if it lacks some dates.
 pub fn Term.new(course: Course, source: CalendarFile) -> Term {
-  var events: schedule.Events = Map(), conflicts = List<Remark>()
+  var events: Events = Map(), conflicts = List<Remark>()
   for name, mark in course.definitions {
     if source.periods.has(name) {
       message = "\"{name}\" is already defined in the calendar"
