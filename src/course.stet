@@ -1,13 +1,29 @@
 // All of a course's handouts, which share one set of names.
-import ./handout { Handout, Mark }
+import ./handout { Handout, Mark, Piece }
 import ./remark { Remark }
 
 pub data Course { handouts: List<Handout>, definitions: Map<Text, Mark> }
 
 pub fn Course.new(take handouts: List<Handout>) -> Course {
+  claim if succeeds { identical(result.handouts, old handouts) }
+
+  // Each definition is used, so no handout can give an event a meaning of its own.
+  claim if succeeds {
+    every each in result.handouts { are_defined(each.pieces, result.definitions) }
+  }
+
   var definitions = Map<Text, Mark>(), mistakes = List<Remark>()
-  for each in handouts {
-    for piece in each.pieces {
+  for done, each in handouts {
+    invariant if mistakes.is_empty() {
+      every earlier in handouts[..done] { are_defined(earlier.pieces, definitions) }
+    }
+
+    for at, piece in each.pieces {
+      invariant if mistakes.is_empty() {
+        are_defined(each.pieces[..at], definitions)
+          and every earlier in handouts[..done] { are_defined(earlier.pieces, definitions) }
+      }
+
       if piece is :unreadable(mistake) { mistakes.push(mistake) }
       :mark(mark) = piece else continue
       name = mark.defines else continue
@@ -22,6 +38,12 @@ pub fn Course.new(take handouts: List<Handout>) -> Course {
 
   remark.stop_if_any(mistakes)
   Course { handouts, definitions }
+}
+
+spec fn are_defined(pieces: [Piece], definitions: Map<Text, Mark>) -> Bool {
+  every piece in pieces {
+    if piece is :mark(mark) and mark.defines is some(name) { definitions.get(name) == mark }
+  }
 }
 
 pub fn Course.definition(self, name: Str) -> read Mark {

@@ -17,6 +17,9 @@ pub data Mistakes { remarks: List<Remark> }
 
 pub fn stop_if_any(remarks: [Remark]) {
   claim fails == not remarks.is_empty()
+  claim if fails Mistakes(found) {
+    every remark in remarks { found.remarks.has(remark) }
+  }
 
   if remarks.is_empty() { return }
   fail Mistakes { remarks: remarks.sorted_by(remark => (remark.place.file[..], remark.place.line)) }

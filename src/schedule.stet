@@ -63,7 +63,7 @@ pub fn resolve(calendar: Calendar, periods: Dates, events: Events) -> Dates {
   dates
 }
 
-spec fn no_circle_is_dated(events: Events, dates: Dates) -> Bool {
+pub spec fn no_circle_is_dated(events: Events, dates: Dates) -> Bool {
   every names: Set<Text> {
     if is_circular(events, names) {
       every name in names { not dates.has(name) }

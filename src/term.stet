@@ -3,7 +3,7 @@ import ./calendar { Calendar }
 import ./calendar_file { CalendarFile }
 import ./course { Course }
 import ./days { Day, Span }
-import ./dependencies { Events }
+import ./dependencies { Circle, Events }
 import ./phrase { Phrase }
 import ./remark { Remark }
 import ./schedule
@@ -20,24 +20,40 @@ pub data Term {
 
 // This can't fail, because the previous term is worth comparing with even if it lacks some dates.
 pub fn Term.new(course: Course, source: CalendarFile) -> Term {
-  var events: Events = Map(), conflicts = List<Remark>()
-  for name, mark in course.definitions {
+  claim result.calendar == source.calendar
+  claim every name, span in source.periods { result.dates.get(name) == span }
+  claim every name, _ in result.dates { source.periods.has(name) or course.definitions.has(name) }
+
+  // An event has the date that its mark gives from the final dates, whenever it gives one.
+  claim every name, mark in course.definitions {
     if source.periods.has(name) {
-      message = "\"{name}\" is already defined in the calendar"
-      conflicts.push(Remark { place: mark.place, message })
+      not result.conflicts.is_empty()
+    } else if mark.timing.outcome(source.calendar, result.dates) is some(:dated(date)) {
+      result.dates.get(name) == date
     } else {
-      events[name] = mark.timing
+      not result.dates.has(name)
     }
   }
 
-  for circle in schedule.circles(events) {
-    mark = course.definition(circle[0])
-    conflicts.push(Remark {
-      place: mark.place,
-      message: "circular definition: {circle.join(" -> ")}",
-    })
+  claim schedule.no_circle_is_dated(events_of(course, source.periods), result.dates)
+  claim every circle in schedule.circles(events_of(course, source.periods)) {
+    result.conflicts.has(circle_remark(course, circle))
   }
 
+  var conflicts = List<Remark>()
+  for name, mark in course.definitions {
+    invariant every other, _ in course.definitions {
+      _rest.has(other) or not source.periods.has(other) or conflicts.size > 0
+    }
+
+    if source.periods.has(name) {
+      message = "\"{name}\" is already defined in the calendar"
+      conflicts.push(Remark { place: mark.place, message })
+    }
+  }
+
+  events = events_of(course, source.periods)
+  conflicts.append(schedule.circles(events).map(circle => circle_remark(course, circle)))
   dates = schedule.resolve(source.calendar, source.periods, events)
   Term {
     calendar: source.calendar,
@@ -45,6 +61,27 @@ pub fn Term.new(course: Course, source: CalendarFile) -> Term {
     titles: source.titles,
     dates,
     conflicts,
+  }
+}
+
+// The events whose names the calendar hasn't taken.
+fn events_of(course: Course, periods: Dates) -> Events {
+  claim every name: Text {
+    result.get(name) == if periods.has(name) { none } else { course.definitions.get(name)?.timing }
+  }
+
+  var events: Events = Map()
+  for name, mark in course.definitions {
+    if not periods.has(name) { events[name] = mark.timing }
+  }
+
+  events
+}
+
+fn circle_remark(course: Course, circle: Circle) -> Remark {
+  Remark {
+    place: course.definition(circle[0]).place,
+    message: "circular definition: {circle.join(" -> ")}",
   }
 }
 

@@ -14,6 +14,7 @@ pub type Dates = Map<Text, Span>
 fn move_if_closed(calendar: Calendar, day: Day, direction: Direction) -> Day? {
   claim if calendar.is_open(day) or direction is :stay { result == day }
   claim if result is some(moved) { is_fair_move(calendar, day, moved, direction) }
+  claim (result is not none) == has_day_to_move_to(calendar, day, direction)
 
   match direction {
     :stay => return day
@@ -38,6 +39,15 @@ spec fn is_fair_move(calendar: Calendar, from: Day, to: Day, direction: Directio
     some(:earlier) => to <= from
       and calendar.is_open(to)
       and every day in to + 1..from + 1 { not calendar.is_open(day) }
+  }
+}
+
+spec fn has_day_to_move_to(calendar: Calendar, from: Day, direction: Direction?) -> Bool {
+  match direction {
+    none => calendar.is_open(from)
+    some(:stay) => true
+    some(:later) => any day in from..days.last_day + 1 { calendar.is_open(day) }
+    some(:earlier) => any day in days.first_day..from + 1 { calendar.is_open(day) }
   }
 }
 
@@ -69,12 +79,29 @@ pub fn Timing.from_anchors(self, calendar: Calendar, start: Span, end: Span) -> 
       and (not @is_deadline or @if_closed is some(:stay) or calendar.is_open(date.first))
   }
 
+  // Whatever lands on a date keeps one, unless it has to be a single open day and can't be.
+  claim if @phrase.evaluate(calendar, start, end) is :dated(landed) {
+    if @if_closed is none and not @is_deadline {
+      result == :dated(landed)
+    } else {
+      (result is :dated(_))
+        == (landed.first == landed.last and has_day_to_move_to(calendar, landed.first, @if_closed))
+    }
+  }
+
   landing = @phrase.evaluate(calendar, start, end)
   if landing is :dated(landed) { @settle(calendar, landed) } else { landing }
 }
 
 // Returns none if this depends on a name that has no date.
 pub fn Timing.outcome(self, calendar: Calendar, dates: Dates) -> Outcome? {
+  claim if dates.get(@phrase.start.anchor) is some(start)
+      and dates.get(@phrase.end.anchor) is some(end) {
+    result == some(@from_anchors(calendar, start, end))
+  } else {
+    result is none
+  }
+
   // A name on its own comes to exactly that name's date.
   claim if @phrase.name() is some(name) and @if_closed is none and result is some(:dated(date)) {
     dates.get(name) == date
