@@ -92,10 +92,34 @@ pub fn Term.event_date(self, name: Str) -> Span {
 
 pub data Deadline { name: Text, due: Day }
 
+pub spec fn Term.is_due(self, course: Course, name: Text, day: Day) -> Bool {
+  course.definitions.get(name) is some(mark)
+    and mark.timing.is_deadline
+    and @dates.get(name) is some(date)
+    and date.last == day
+}
+
 // The deadlines that have a date, earliest first.
 pub fn Term.deadlines(self, course: Course) -> List<Deadline> {
+  claim every deadline: Deadline {
+    result.has(deadline) == @is_due(course, deadline.name, deadline.due)
+  }
+
+  claim every j in 0..result.size {
+    every i in 0..j {
+      result[i].due <= result[j].due and result[i].name != result[j].name
+    }
+  }
+
   var found = List<Deadline>()
   for name, mark in course.definitions {
+    invariant every deadline: Deadline {
+      found.has(deadline)
+        == (@is_due(course, deadline.name, deadline.due) and not _rest.has(deadline.name))
+    }
+
+    invariant found.all_distinct(deadline => deadline.name)
+
     if mark.timing.is_deadline and @dates.get(name) is some(date) {
       found.push(Deadline { name, due: date.last })
     }
