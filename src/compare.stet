@@ -7,28 +7,60 @@ import ./wording { day_text }
 
 data Shift { name: Text, was: Day, now: Day }
 
+spec fn is_shift(course: Course, previous: Term, term: Term, shift: Shift) -> Bool {
+  previous.is_due(course, shift.name, shift.was) and term.is_due(course, shift.name, shift.now)
+}
+
 // The deadlines that have a date in both terms, in their previous order.
 fn shifts(course: Course, previous: Term, term: Term) -> List<Shift> {
+  claim every shift: Shift { result.has(shift) == is_shift(course, previous, term, shift) }
+  claim every j in 0..result.size {
+    every i in 0..j { result[i].was <= result[j].was }
+  }
+
   previous.deadlines(course)
     .map(each => Shift { name: each.name, was: each.due, now: term.event_date(each.name).last })
 }
 
 pub fn order_changes(course: Course, previous: Term, term: Term) -> List<Text> {
+  // Every two deadlines are looked at, and there's a line for them if their order has changed.
+  claim every a: Shift {
+    every b: Shift {
+      if is_shift(course, previous, term, a)
+          and is_shift(course, previous, term, b)
+          and not keep_their_order(a, b) {
+        result.has(order_text(a, b)) or result.has(order_text(b, a))
+      }
+    }
+  }
+
   all = shifts(course, previous, term)
   var found = List<Text>()
   for at, a in all {
+    invariant every i in 0..at {
+      every j in i + 1..all.size {
+        keep_their_order(all[i], all[j]) or found.has(order_text(all[i], all[j]))
+      }
+    }
+
     found.append(all[at + 1..].filter_map(b => order_change(a, b)))
   }
 
   found
 }
 
-fn order_change(a: Shift, b: Shift) -> Text? {
-  claim (result is none)
-    == ((a.was < b.was) == (a.now < b.now) and (b.was < a.was) == (b.now < a.now))
+spec fn keep_their_order(a: Shift, b: Shift) -> Bool {
+  (a.was < b.was) == (a.now < b.now) and (b.was < a.was) == (b.now < a.now)
+}
 
+fn order_change(a: Shift, b: Shift) -> Text? {
+  claim (result is none) == keep_their_order(a, b)
+
+  if order_of(a.was, b.was) == order_of(a.now, b.now) { none } else { order_text(a, b) }
+}
+
+fn order_text(a: Shift, b: Shift) -> Text {
   (was, now) = (order_of(a.was, b.was), order_of(a.now, b.now))
-  if was == now { return none }
   "{a.name} ({day_text(a.now, :short)}) is now {now.words} {b.name} ({day_text(b.now, :short)}), "
     + "and was {was.words} it"
 }
