@@ -23,6 +23,7 @@ type Draft {
 }
 
 pub fn parse(file: Str, text: Str) -> CalendarFile {
+  claim if succeeds { result.periods.get(term_name) == result.calendar.term }
   claim if succeeds { loses_no_class(result.calendar) }
 
   var draft = Draft {}, mistakes = List<Remark>()

@@ -11,12 +11,14 @@ spec fn is_shift(course: Course, previous: Term, term: Term, shift: Shift) -> Bo
   previous.is_due(course, shift.name, shift.was) and term.is_due(course, shift.name, shift.now)
 }
 
+spec fn are_all_shifts(course: Course, previous: Term, term: Term, all: [Shift]) -> Bool {
+  every shift: Shift { all.has(shift) == is_shift(course, previous, term, shift) }
+}
+
 // The deadlines that have a date in both terms, in their previous order.
 fn shifts(course: Course, previous: Term, term: Term) -> List<Shift> {
-  claim every shift: Shift { result.has(shift) == is_shift(course, previous, term, shift) }
-  claim every j in 0..result.size {
-    every i in 0..j { result[i].was <= result[j].was }
-  }
+  claim are_all_shifts(course, previous, term, result)
+  claim result.sorted((a, b) => a.was < b.was)
 
   previous.deadlines(course)
     .map(each => Shift { name: each.name, was: each.due, now: term.event_date(each.name).last })
@@ -78,32 +80,94 @@ fn order_of(a: Day, b: Day) -> Order {
 pub data WorkingTime { shorter: List<Text> = [], not_compared: List<Text> = [] }
 
 pub fn working_time(course: Course, previous: Term, term: Term) -> WorkingTime {
+  proved require previous.dates.get(term_name) == previous.calendar.term
+  proved require term.dates.get(term_name) == term.calendar.term
+
+  // No deadline is passed over. It's listed as not compared, or it's measured and any loss is told.
+  claim every deadline in term.deadlines(course) {
+    previous.dates.has(deadline.name) or result.not_compared.has(deadline.name)
+  }
+
+  claim every shift: Shift {
+    if is_shift(course, previous, term, shift) {
+      if lacks_assigned_date(course, previous, shift) {
+        result.not_compared.has(shift.name)
+      } else {
+        any time: Allowance {
+          is_measured(course, previous, term, shift, time)
+            and (time.has >= time.had or result.shorter.has(loss_text(shift, time)))
+        }
+      }
+    }
+  }
+
   names = term.deadlines(course).map(deadline => deadline.name)
   var found = WorkingTime { not_compared: names.filter(name => not previous.dates.has(name)) }
   in_old_order = shifts(course, previous, term)
   in_new_order = in_old_order.sorted_by(shift => shift.now)
-  for shift in in_old_order {
-    own_start = own_work_start(course, previous, shift)
-    start = (copy own_start) else name_or_term_start(prior_now(in_new_order, shift))
-    old_start = previous.lookup(
-      own_start else name_or_term_start(prior_before(in_old_order, shift))
-    ) else {
-      found.not_compared.push(shift.name)
-      continue
+  for at, shift in in_old_order {
+    invariant every name in names { previous.dates.has(name) or found.not_compared.has(name) }
+    invariant every done in in_old_order[..at] {
+      if lacks_assigned_date(course, previous, done) {
+        found.not_compared.has(done.name)
+      } else {
+        any time: Allowance {
+          is_measured(course, previous, term, done, time)
+            and (time.has >= time.had or found.shorter.has(loss_text(done, time)))
+        }
+      }
     }
 
-    new_start = term.lookup(start) else panic("every mark has a date in the new term")
-    had = previous.calendar.working_days(old_start.last, shift.was)
-    has = term.calendar.working_days(new_start.last, shift.now)
-    if has < had {
-      amount = has.with_noun("working day", "working days")
-      date = day_text(new_start.last, :short)
-      since = if start.name() is some(name) { "{name} ({date})" } else { date }
-      found.shorter.push("{shift.name}: {amount} after {since}, down from {had}")
+    match measure(course, previous, term, shift, in_old_order, in_new_order) {
+      none => found.not_compared.push(shift.name)
+      some(time) => if time.has < time.had { found.shorter.push(loss_text(shift, time)) }
     }
   }
 
   found
+}
+
+// The working days that a deadline had and has, and when they start. `start` is for the new term.
+data Allowance { start: Phrase, old_start: Day, new_start: Day, had: Int, has: Int }
+
+// Returns none if the previous calendar can't say when the work started.
+fn measure(
+  course: Course,
+  previous: Term,
+  term: Term,
+  shift: Shift,
+  in_old_order: [Shift],
+  in_new_order: [Shift],
+) -> Allowance? {
+  proved require previous.dates.get(term_name) == previous.calendar.term
+  proved require term.dates.get(term_name) == term.calendar.term
+  proved require is_shift(course, previous, term, shift)
+  proved require are_all_shifts(course, previous, term, in_old_order)
+  proved require are_all_shifts(course, previous, term, in_new_order)
+  proved require in_old_order.sorted((a, b) => a.was < b.was)
+  proved require in_new_order.sorted((a, b) => a.now < b.now)
+  claim (result is none) == lacks_assigned_date(course, previous, shift)
+  claim if result is some(time) { is_measured(course, previous, term, shift, time) }
+
+  own_start = own_work_start(course, previous, shift)
+  start = (copy own_start) else name_or_term_start(prior_now(in_new_order, shift))
+  old_phrase = own_start else name_or_term_start(prior_before(in_old_order, shift))
+  old_start = (try previous.lookup(old_phrase)).last
+  new_start = (term.lookup(start) else panic("every mark has a date in the new term")).last
+  Allowance {
+    start,
+    old_start,
+    new_start,
+    had: previous.calendar.working_days(old_start, shift.was),
+    has: term.calendar.working_days(new_start, shift.now),
+  }
+}
+
+fn loss_text(shift: Shift, time: Allowance) -> Text {
+  amount = time.has.with_noun("working day", "working days")
+  date = day_text(time.new_start, :short)
+  since = if time.start.name() is some(name) { "{name} ({date})" } else { date }
+  "{shift.name}: {amount} after {since}, down from {time.had}"
 }
 
 // What the deadline's mark says or implies that its work starts from. This is chosen in the
@@ -136,3 +200,67 @@ fn name_or_term_start(name: Text?) -> Phrase {
   start_of_term = Route { anchor: term_name, steps: [:nth(1, :any_day)] }
   Phrase { start: start_of_term, end: start_of_term }
 }
+
+spec fn lacks_assigned_date(course: Course, previous: Term, shift: Shift) -> Bool {
+  course.definitions.get(shift.name)?.assigned is some(phrase) and previous.lookup(phrase) is none
+}
+
+// Each term's open days are counted from that term's own start, up to its own date for the
+// deadline.
+spec fn is_measured(
+  course: Course,
+  previous: Term,
+  term: Term,
+  shift: Shift,
+  time: Allowance,
+) -> Bool {
+  mark = course.definitions.get(shift.name) else return false
+  anchor = mark.timing.phrase.start.anchor
+  starts_are_right = if mark.assigned is some(phrase) {
+    previous.lookup(phrase)?.last == time.old_start and term.lookup(phrase)?.last == time.new_start
+  } else if course.definitions.has(anchor)
+      and previous.dates.get(anchor) is some(date)
+      and date.last < shift.was {
+    date.last == time.old_start and term.dates.get(anchor)?.last == time.new_start
+  } else {
+    is_old_prior(course, previous, term, shift, time.old_start)
+      and is_new_prior(course, previous, term, shift, time.new_start)
+  }
+
+  starts_are_right
+    and time.had == previous.calendar.tally(:working_day, time.old_start + 1, shift.was)
+    and time.has == term.calendar.tally(:working_day, time.new_start + 1, shift.now)
+}
+
+// The day is that of the latest deadline that came earlier, or the term's first if there was none.
+spec fn is_old_prior(course: Course, previous: Term, term: Term, shift: Shift, day: Day) -> Bool {
+  if any other: Shift {
+    is_shift(course, previous, term, other) and other.was < shift.was
+  } {
+    day < shift.was
+      and (any other: Shift { is_shift(course, previous, term, other) and other.was == day })
+      and every other: Shift {
+        not (is_shift(course, previous, term, other) and day < other.was < shift.was)
+      }
+  } else {
+    day == previous.calendar.term.first
+  }
+}
+
+// The same for the new term, where a deadline that has caught up with this one counts as earlier.
+spec fn is_new_prior(course: Course, previous: Term, term: Term, shift: Shift, day: Day) -> Bool {
+  if any other: Shift {
+    is_shift(course, previous, term, other) and leads(other, shift)
+  } {
+    (any other: Shift {
+      is_shift(course, previous, term, other) and leads(other, shift) and other.now == day
+    })
+      and every other: Shift {
+        not (is_shift(course, previous, term, other) and leads(other, shift) and day < other.now)
+      }
+  } else {
+    day == term.calendar.term.first
+  }
+}
+
+spec fn leads(a: Shift, b: Shift) -> Bool { a.now < b.now or (a.now == b.now and a.was < b.was) }
