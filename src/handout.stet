@@ -7,7 +7,12 @@ import ./remark { Place, Remark }
 import ./timing { Direction, Timing }
 import ./wording { Style }
 
-pub data Handout { name: Text, pieces: List<Piece> }
+pub data Handout {
+  name: Text,
+  pieces: List<Piece>,
+  sources: ProofOnly<List<Text>>,  // the part of the original that each piece was read from
+}
+
 pub type Piece = prose(Text) | mark(Mark) | unreadable(Remark)
 
 pub data Mark {
@@ -27,22 +32,31 @@ pub fn Mark.event(self) -> Text? {
 pub type Display = date(Style) | title | hidden
 
 pub fn parse(name: Str, text: Str) -> Handout {
+  claim result.name == name and is_split_from(result, text)
+
   var pieces = List<Piece>(), rest = text, line = 1
+  var sources: ProofOnly<List<Text>> = proof_only([])
   while rest.cut_text(`{{`) is (prose, some(opened)) {
+    invariant sources.flat_map(source => source.bytes) + rest.bytes == text.bytes
+    invariant are_read_from(pieces, sources)
+
     line += prose.count("\n")
     rest = opened
     if prose.strip_suffix("\\") is some(before_escape) {
       pieces.push(:prose(before_escape + `{{`))
+      sources = proof_only(sources + [prose + `{{`])
       continue
     }
 
     pieces.push(:prose(prose))
+    sources = proof_only(sources + [prose])
     place = Place { file: name, line }
     if opened.cut_text(`{{`).0.cut_text(`}}`) is (inside, some(_)) {
       pieces.push(Piece.mark(parse_mark(inside, place)) catch e {
         :unreadable(Remark { place, message: e.message })
       })
 
+      sources = proof_only(sources + [`{{` + inside + `}}`])
       line += inside.count("\n")
       rest = opened[inside.size + 2..]
     } else {
@@ -50,11 +64,46 @@ pub fn parse(name: Str, text: Str) -> Handout {
         place,
         message: `this mark has no }}. For plain braces, write \{{`,
       }))
+
+      sources = proof_only(sources + [`{{`])
     }
   }
 
   pieces.push(:prose(rest))
-  Handout { name, pieces }
+  Handout { name, pieces, sources: proof_only(sources + [rest]) }
+}
+
+// Every byte of the text went into one piece, in order.
+pub spec fn is_split_from(handout: Handout, text: Str) -> Bool {
+  handout.sources.flat_map(source => source.bytes) == text.bytes
+    and are_read_from(handout.pieces, handout.sources)
+}
+
+spec fn are_read_from(pieces: [Piece], sources: [Text]) -> Bool {
+  pieces.size == sources.size
+    and every at, piece in pieces { is_read_from(piece, sources[at].bytes) }
+}
+
+// Prose is as it was written, but for the backslash of an escape, and has no mark left in it.
+// A mark ends at the first closing braces, so it takes no prose with it.
+spec fn is_read_from(piece: Piece, source: [u8]) -> Bool {
+  size = source.size
+  match piece {
+    :prose(prose) => (prose.bytes == source and lacks_pair(source, '{'))
+      or (size >= 3
+        and source[size - 3..] == `\{{`.bytes
+        and prose.bytes == source[..size - 3] + `{{`.bytes
+        and lacks_pair(source[..size - 2], '{'))
+    :mark(_) => size >= 4
+      and source[..2] == `{{`.bytes
+      and source[size - 2..] == `}}`.bytes
+      and lacks_pair(source[2..size - 2], '}')
+    :unreadable(_) => true
+  }
+}
+
+spec fn lacks_pair(text: [u8], brace: u8) -> Bool {
+  every at in 0..text.size - 1 { text[at] != brace or text[at + 1] != brace }
 }
 
 fn parse_mark(inside: Str, place: Place) -> Mark {
