@@ -1,37 +1,82 @@
 // Puts a term's dates in place of the marks.
 import ./course { Course }
 import ./days { Span }
-import ./handout { Mark }
-import ./remark { Remark }
+import ./handout { Mark, Piece }
+import ./remark { Mistakes, Remark }
 import ./term { Term, Unresolved }
 import ./timing { Timing }
 import ./wording
 
 // Returns each handout's text by its name. Fails unless every mark in every handout has a date.
 pub fn fill_handouts(course: Course, term: Term) -> Map<Text, Text> {
+  claim if succeeds and course.handouts.all_distinct(each => each.name) {
+    every each in course.handouts {
+      result.get(each.name) is some(text) and is_filled(term, each.pieces, text.bytes)
+    }
+  }
+
+  claim if succeeds {
+    every name, _ in result {
+      any each in course.handouts { each.name == name }
+    }
+  }
+
+  // A circle always stops the run, and is among the reasons.
+  claim if succeeds { term.conflicts.is_empty() }
+  claim if fails Mistakes(found) {
+    every conflict in term.conflicts { found.remarks.has(conflict) }
+  }
+
   var filled = Map<Text, Text>(), mistakes = copy term.conflicts
-  for each in course.handouts {
-    var text = ""
-    for piece in each.pieces {
-      match piece {
-        :prose(prose) => text.add(prose)
-        :unreadable(mistake) => mistakes.push(mistake)
-        :mark(mark) => {
-          {
-            check_names(course, term, mark)
-            text.add(mark_text(term, mark))
-          } catch e {
-            mistakes.push(Remark { place: mark.place, message: e.message })
-          }
-        }
+  for at, each in course.handouts {
+    invariant term.conflicts.is_prefix_of(mistakes)
+    invariant every name, _ in filled {
+      any done in course.handouts[..at] { done.name == name }
+    }
+
+    invariant if mistakes.is_empty() and course.handouts.all_distinct(other => other.name) {
+      every done in course.handouts[..at] {
+        filled.get(done.name) is some(text) and is_filled(term, done.pieces, text.bytes)
       }
     }
 
-    filled[each.name] = text
+    filled[each.name] = fill_pieces(course, term, each.pieces, edit mistakes)
   }
 
   remark.stop_if_any(mistakes)
   filled
+}
+
+fn fill_pieces(course: Course, term: Term, pieces: [Piece], edit mistakes: List<Remark>) -> Text {
+  claim (old mistakes).is_prefix_of(mistakes)
+  claim if mistakes.is_empty() { is_filled(term, pieces, result.bytes) }
+
+  var text = ""
+  spec var parts: List<Text> = []
+  for at, piece in pieces {
+    invariant (old mistakes).is_prefix_of(mistakes)
+    invariant if mistakes.is_empty() { is_made_of(term, pieces[..at], parts, text.bytes) }
+
+    match piece {
+      :prose(prose) => {
+        text.add(prose)
+        spec parts += [prose]
+      }
+      :unreadable(mistake) => mistakes.push(mistake)
+      :mark(mark) => {
+        {
+          check_names(course, term, mark)
+          shown = mark_text(term, mark)
+          text.add(shown)
+          spec parts += [shown]
+        } catch e {
+          mistakes.push(Remark { place: mark.place, message: e.message })
+        }
+      }
+    }
+  }
+
+  text
 }
 
 fn check_names(course: Course, term: Term, mark: Mark) {
@@ -49,6 +94,8 @@ fn mark_text(term: Term, mark: Mark) -> Text {
       and (mark.display else :date(:natural)) is :date(style) {
     term.dates.get(name) is some(date) and result == wording.span_text(date, style)
   }
+
+  claim if succeeds { shows(term, mark, result) }
 
   date = date_of_mark(term, mark)
   if mark.assigned is some(phrase) { _ = term.date_of(Timing { phrase }) }
@@ -71,3 +118,35 @@ fn date_of_mark(term: Term, mark: Mark) -> Span {
 }
 
 fn title_of(term: Term, mark: Mark) -> Text? { term.titles.get(try mark.event()) }
+
+// The text is what each piece shows, in order, and nothing else.
+pub spec fn is_filled(term: Term, pieces: [Piece], text: [u8]) -> Bool {
+  any parts: List<Text> { is_made_of(term, pieces, parts, text) }
+}
+
+spec fn is_made_of(term: Term, pieces: [Piece], parts: [Text], text: [u8]) -> Bool {
+  parts.flat_map(part => part.bytes) == text
+    and parts.size == pieces.size
+    and every at, piece in pieces {
+      match piece {
+        :prose(prose) => parts[at] == prose
+        :mark(mark) => shows(term, mark, parts[at])
+        :unreadable(_) => false
+      }
+    }
+}
+
+// The mark has a date, which for an event is the term's one date, and the text is in its style.
+spec fn shows(term: Term, mark: Mark, text: Text) -> Bool {
+  some(:dated(own_date)) = mark.timing.outcome(term.calendar, term.dates) else return false
+  found = if mark.event() is some(name) { term.dates.get(name) } else { some(own_date) }
+  date = found else return false
+  if mark.assigned is some(phrase) and term.lookup(phrase) is none { return false }
+
+  match mark.display {
+    none => text == wording.span_text(date)
+    some(:date(style)) => text == wording.span_text(date, style)
+    some(:hidden) => text == ""
+    some(:title) => mark.event() is some(event) and term.titles.get(event) == text
+  }
+}

@@ -25,6 +25,11 @@ pub data Mark {
 
 // The name that this mark defines or mentions, unless it's a date with no name.
 pub fn Mark.event(self) -> Text? {
+  claim if @defines is some(name) { result == name }
+  claim if @defines is none and @timing.if_closed is none {
+    every name: Text { (result == name) == (@timing.phrase == Phrase.of_name(name)) }
+  }
+
   @defines else if @timing.if_closed is none { @timing.phrase.name() } else { none }
 }
 
