@@ -14,8 +14,10 @@ pub fn read_calendar(path: Path) -> Text { io.read_text(path) }
 
 // Every file in the folder and below it, in order of name.
 pub fn read_folder(path: Path) -> List<File> {
+  claim if succeeds { result.all_distinct(file => file.name) }
+
   folder = io.Folder.open_to_read(path)
-  file_names(folder).map(name => {
+  file_names(folder).keys().map(name => {
     details = file_details.metadata_in(folder, name) else fail folder.error(name, :missing)
     File { name, contents: folder.read(name), mode: details.mode }
   })
@@ -41,8 +43,7 @@ pub fn write_folder(path: Path, files: [File]) -> List<Text> {
     }
   })
 
-  written = Set.of(files.map(file => file.name))
-  file_names(out).filter(name => not written.has(name))
+  file_names(out).difference(Set.of(files.map(file => file.name))).keys()
 }
 
 // Splits a/b/c into a/b and c.
@@ -50,11 +51,12 @@ fn split_name(name: Str) -> (Str, Str) {
   if name.cut_last('/') is (parent, some(last)) { (parent, last) } else { ("", name) }
 }
 
-fn file_names(folder: io.Folder) -> List<Text> {
-  folder
+fn file_names(folder: io.Folder) -> Set<Text> {
+  names = folder
     .walk(enter: below => not is_ignored(below))
     .filter(entry => entry.stat.kind is not :folder and not is_ignored(entry.name))
     .map(entry => entry.name)
+  Set.of(names)
 }
 
 // Hidden files and editors' backups would define each event a second time.

@@ -2,10 +2,10 @@ import cli
 import io
 import ./calendar_file
 import ./compare
+import ./copies { are_dated_copies, dated_copies, handouts_in }
 import ./course { Course }
 import ./files
 import ./fill
-import ./handout
 import ./remark { Mistakes }
 import ./report { Report, schedule_lines }
 import ./review
@@ -47,9 +47,22 @@ fn run(options: Options) -> Report {
   claim if options.out is none { files.write_folder never called }
   claim before files.write_folder(_, _) { fill.fill_handouts returned _ and check_out returned _ }
 
+  // What's written is the folder that was read, dated by the new calendar and not the previous one.
+  claim before files.write_folder(_, dated) {
+    any files.read_folder(folder) returned originals {
+      any read_term(_, calendar) returned term {
+        folder == options.handouts.path()
+          and calendar == options.calendar.path()
+          and are_dated_copies(term, originals, dated)
+      }
+    }
+  }
+
+  claim if succeeds and options.out is not none { files.write_folder returned _ }
+
   check_out(options)
   originals = files.read_folder(options.handouts.path())
-  course = Course.new(originals.filter_map(file => some(handout.parse(file.name, try file.text()))))
+  course = Course.new(handouts_in(originals))
   term = read_term(course, options.calendar.path())
   filled = fill.fill_handouts(course, term)
 
@@ -71,12 +84,7 @@ fn run(options: Options) -> Report {
   report.add_if_any("Not UTF-8 text, so not searched for marks", attachments)
 
   if options.out is some(out) {
-    dated = originals.map(file => if filled.get(file.name) is some(text) {
-      files.File { ..file, contents: text.bytes }
-    } else {
-      file
-    })
-
+    dated = dated_copies(originals, filled)
     leftovers = files.write_folder(out.path(), dated)
     report.add_sentence("Wrote {dated.size.with_noun("file", "files")} to {out.text()}")
     report.add_if_any("Also there, perhaps with old dates", leftovers)

@@ -1,0 +1,43 @@
+// From the files in the handouts' folder to the files that are written.
+import ./files { File }
+import ./fill { is_filled }
+import ./handout { Handout }
+import ./term { Term }
+
+// The files that are text.
+pub fn handouts_in(originals: [File]) -> List<Handout> {
+  claim if originals.all_distinct(file => file.name) { result.all_distinct(each => each.name) }
+  claim every file in originals {
+    if file.text() is some(text) {
+      any each in result { identical(each, handout.parse(file.name, text)) }
+    }
+  }
+
+  claim every each in result {
+    any file in originals { file.name == each.name and file.text() is not none }
+  }
+
+  originals.filter_map(file => some(handout.parse(file.name, try file.text())))
+}
+
+// Takes the filled text of each handout by its name.
+pub fn dated_copies(originals: [File], filled: Map<Text, Text>) -> List<File> {
+  originals.map(file => if filled.get(file.name) is some(text) {
+    File { ..file, contents: text.bytes }
+  } else {
+    file
+  })
+}
+
+// Each original has one copy, in which only the marks have changed, to their dates in this term.
+pub spec fn are_dated_copies(term: Term, originals: [File], copies: [File]) -> Bool {
+  copies.size == originals.size and every at, original in originals {
+    copies[at].name == original.name
+      and copies[at].mode == original.mode
+      and if original.text() is some(text) {
+        is_filled(term, handout.parse(original.name, text).pieces, copies[at].contents)
+      } else {
+        copies[at].contents == original.contents
+      }
+  }
+}
