@@ -1,5 +1,5 @@
 // Everything that touches the disk.
-import file_changes { SaveOptions }
+import file_changes { SaveBatch, SaveOptions }
 import file_details
 import io
 
@@ -15,6 +15,13 @@ pub fn read_calendar(path: Path) -> Text { io.read_text(path) }
 // Every file in the folder and below it, in order of name.
 pub fn read_folder(path: Path) -> List<File> {
   claim if succeeds { result.all_distinct(file => file.name) }
+  claim if succeeds {
+    every file in result {
+      any io.Folder.read(_, name, _) returned contents {
+        name == file.name and contents == file.contents
+      }
+    }
+  }
 
   folder = io.Folder.open_to_read(path)
   file_names(folder).keys().map(name => {
@@ -23,27 +30,62 @@ pub fn read_folder(path: Path) -> List<File> {
   })
 }
 
-pub fn overlap(a: Path, b: Path) -> Bool { io.is_within(a, b) or io.is_within(b, a) }
+pub fn overlap(a: Path, b: Path) -> Bool {
+  claim if succeeds and not result {
+    io.is_within(path: a, folder: b) returned false
+      and io.is_within(path: b, folder: a) returned false
+  }
+
+  io.is_within(a, b) or io.is_within(b, a)
+}
 
 // Returns the names of the other files that are there, which may hold an earlier run's dates.
 pub fn write_folder(path: Path, files: [File]) -> List<Text> {
+  claim before stage(_, _, staged) { files.has(staged) }
+  claim if succeeds {
+    every file in files { stage(file: file) returned _ }
+  }
+
   out = io.Folder.open_or_create(path)
   _lock = out.lock()  // Two runs with different calendars mustn't each write half.
 
   // Files are staged first, so that a full disk doesn't leave a mix of old and new dates.
-  file_changes.save_many((edit batch) => {
-    for parent, siblings in files.group_by(file => "{split_name(file.name).0}") {
-      if not parent.is_empty() { out.make_folders(parent) }
-      folder = if parent.is_empty() { io.Folder.open_to_edit(path) } else { out.subfolder(parent) }
-      for file in siblings {
-        // A script stays runnable and an exam private, but the next run has to be able to write.
-        options = SaveOptions { mode: (file.mode & 0o777) | 0o600 }
-        batch.stage(folder, split_name(file.name).1, options, add => add(file.contents))
-      }
-    }
-  })
-
+  file_changes.save_many((edit batch) => stage_all(edit batch, path, out, files))
   file_names(out).difference(Set.of(files.map(file => file.name))).keys()
+}
+
+// `out` is the folder at `path`.
+fn stage_all(edit batch: SaveBatch, path: Path, out: io.Folder, files: [File]) {
+  claim if succeeds {
+    every file in files { stage(file: file) returned _ }
+  }
+
+  groups = files.group_by(file => parent_of(file))
+  for parent, siblings in groups {
+    invariant every file in files { _rest.has(parent_of(file)) or stage(file: file) returned _ }
+
+    prove every file in files { parent_of(file) != parent or siblings.has(file) }
+    if not parent.is_empty() { out.make_folders(parent) }
+    folder = if parent.is_empty() { io.Folder.open_to_edit(path) } else { out.subfolder(parent) }
+    stage_siblings(edit batch, folder, siblings)
+  }
+}
+
+fn stage_siblings(edit batch: SaveBatch, folder: io.Folder, files: [File]) {
+  claim if succeeds {
+    every file in files { stage(file: file) returned _ }
+  }
+
+  for file in files { stage(edit batch, folder, file) }
+}
+
+fn parent_of(file: File) -> Text { split_name(file.name).0 }
+
+// `folder` is the one that the file goes in.
+fn stage(edit batch: SaveBatch, folder: io.Folder, file: File) {
+  // A script stays runnable and an exam private, but the next run has to be able to write.
+  options = SaveOptions { mode: (file.mode & 0o777) | 0o600 }
+  batch.stage(folder, split_name(file.name).1, options, add => add(file.contents))
 }
 
 // Splits a/b/c into a/b and c.

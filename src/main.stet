@@ -31,6 +31,14 @@ Options is cli.Cli {
 type OutOverlapsInput {}
 
 fn check_out(options: Options) {
+  claim if succeeds and options.out is some(out) {
+    files.overlap(a: out.path(), b: options.handouts.path()) returned false
+      and files.overlap(a: out.path(), b: options.calendar.path()) returned false
+      and if options.previous is some(previous) {
+        files.overlap(a: out.path(), b: previous.path()) returned false
+      }
+  }
+
   out = options.out else return
   if files.overlap(out.path(), options.handouts.path())
       or files.overlap(out.path(), options.calendar.path())
@@ -44,7 +52,12 @@ fn read_term(course: Course, calendar: Path) -> Term {
 }
 
 fn run(options: Options) -> Report {
+  claim never uses files except [files.read, files.write_folder]
   claim if options.out is none { files.write_folder never called }
+  claim before files.write_folder(path, _) {
+    options.out is some(out) and path == out.path() and check_out(options: options) returned _
+  }
+
   claim before files.write_folder(_, _) { fill.fill_handouts returned _ and check_out returned _ }
 
   // What's written is the folder that was read, dated by the new calendar and not the previous one.
@@ -94,6 +107,9 @@ fn run(options: Options) -> Report {
 }
 
 fn main() -> u8 {
+  // Nothing but `run` changes a file, and it does so only through `files.write_folder`.
+  claim never uses files except [files.read, run]
+
   options = cli.read<Options>("syllabus") catch e { return cli.report(e) }
   io.write_stdout(run(options).text()) catch failure {
     match failure {
