@@ -89,6 +89,7 @@ test "refuses to write over its inputs" with scenarios {
       "in -c spring -o in/out",
       "in -c spring -o .",
       "in -c term/calendar -o term",
+      "in -c spring -p term/calendar -o term",
     )
     expect run_command(command) == CommandResult {
       exit_code: 2,
@@ -115,6 +116,35 @@ test "a disk that fills up leaves the earlier handouts" with scenarios {
     main_host().edit_disk(disk => { disk.free_bytes = 20_000 })
     expect run_command("in -c spring -o out").exit_code == 2
     expect read_file("out/project/proposal.md") == "earlier"
+  })
+}
+
+test "whatever fails, each file is old or new, and running it again mends them" with scenarios {
+  with_course(() => {
+    dated: List<(Text, Text)> = [
+      ("out/project/proposal.md", "Due Tuesday, January 19."),
+      ("out/syllabus.md", "Monday, January 11, then Jan 19."),
+    ]
+    for (name, _) in dated { write_file(name, "earlier") }
+    result = simulate(() => run_command("in -c spring -o out"))
+    for (name, text) in dated {
+      expect read_file(name) == text or (result.exit_code != 0 and read_file(name) == "earlier")
+    }
+
+    expect read_file("in/project/proposal.md") == proposal
+    expect run_command("in -c spring -o out").stdout.ends_with("\nWrote 2 files to out\n")
+    for (name, text) in dated { expect read_file(name) == text }
+  })
+}
+
+test "any prose reaches the written file exactly" (before: Text, after: Text) with scenarios {
+  with_course(() => {
+    // A NUL would make it a picture.
+    (start, end) = ("\u{feff}" + before.replace("\0", "\r\n"), after.replace("\0", "\r"))
+    marked = start.replace(`{{`, `\{{`) + ` {{proposal, iso}} ` + end.replace(`{{`, `\{{`)
+    write_file("in/a/b/prose.md", marked)
+    expect run_command("in -c spring -o out").exit_code == 0
+    expect read_file("out/a/b/prose.md") == "{start} 2027-01-19 {end}"
   })
 }
 
