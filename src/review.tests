@@ -1,4 +1,6 @@
+import ./draw
 import ./helpers { course_of, spring_text, term_of }
+import ./model_report
 
 test "deadlines pile up across handouts, but other events don't count" {
   course = course_of([
@@ -13,6 +15,25 @@ test "deadlines pile up across handouts, but other events don't count" {
   expect pile_ups(course, term, PileRule { size: 4, days: 6 }).is_empty()
   expect pile_ups(course, term, PileRule { size: Int.max_value(), days: Int.max_value() })
     .is_empty()
+}
+
+test "pile-ups that share no deadline are reported apart" {
+  course = course_of([
+    `{{deadline a = meeting 1}} {{deadline b = a}} {{deadline c = meeting 9}} {{deadline d = c}}`,
+  ])
+  expect pile_ups(course, term_of(course, spring_text), PileRule { size: 2, days: 3 }) == [
+    "Monday, January 11: a (Jan 11), b (Jan 11)",
+    "Wednesday, February 10: c (Feb 10), d (Feb 10)",
+  ]
+}
+
+test "a generated course has the model's pile-ups" (seed: u64, size: Small, width: Small) {
+  rule = PileRule { size: 2 + size % 3, days: 1 + width % 7 }
+  (now, _) = draw.mended_terms(seed)
+  course = course_of(now.handouts())
+  lines = pile_ups(course, term_of(course, now.semester.text()), rule)
+  expect lines.map(line => "{line.cut_text(": ").1 else ""}")
+    == model_report.piles(now, rule.size, rule.days)
 }
 
 type Small = Int where 0 <= it <= 20
