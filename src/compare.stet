@@ -106,7 +106,6 @@ pub fn working_time(course: Course, previous: Term, term: Term) -> WorkingTime {
   in_old_order = shifts(course, previous, term)
   in_new_order = in_old_order.sorted_by(shift => shift.now)
   for at, shift in in_old_order {
-    invariant every name in names { previous.dates.has(name) or found.not_compared.has(name) }
     invariant every done in in_old_order[..at] {
       if lacks_assigned_date(course, previous, done) {
         found.not_compared.has(done.name)

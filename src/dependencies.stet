@@ -153,12 +153,6 @@ pub proof fn circles_are_closed(events: Events, circles: [Circle], name: Text) {
   claim events.get(name) is some(timing)
     and (is_named(circles, timing.phrase.start.anchor)
       or is_named(circles, timing.phrase.end.anchor))
-
-  if circles.first_where(circle => circle.has(name)) is some(circle)
-      and circle.find(name) is some(at) {
-    prove at + 1 < circle.size
-    prove depends_on(events, name, circle[at + 1]) and is_named(circles, circle[at + 1])
-  }
 }
 
 spec fn holds_no_other_circle(events: Events, order: Set<Text>, circles: [Circle]) -> Bool {

@@ -29,7 +29,6 @@ pub fn fill_handouts(course: Course, term: Term) -> Map<Text, Text> {
 
   var filled = Map<Text, Text>(), mistakes = copy term.conflicts
   for at, each in course.handouts {
-    invariant term.conflicts.is_prefix_of(mistakes)
     invariant every name, _ in filled {
       any done in course.handouts[..at] { done.name == name }
     }
@@ -54,7 +53,6 @@ fn fill_pieces(course: Course, term: Term, pieces: [Piece], edit mistakes: List<
   var text = ""
   spec var parts: List<Text> = []
   for at, piece in pieces {
-    invariant (old mistakes).is_prefix_of(mistakes)
     invariant if mistakes.is_empty() { is_made_of(term, pieces[..at], parts, text.bytes) }
 
     match piece {

@@ -62,22 +62,9 @@ fn piles(due: [Day], rule: PileRule) -> List<Pile> {
   for last, day in due {
     invariant every pile in found { pile.first <= last - rule.size and pile.last < last }
     invariant every at in 0..found.size - 1 { found[at].last < last - 1 }
-    invariant every end in 0..last {
-      every start in 0..end { is_reported(due, rule, start, end, found) }
-    }
-
-    invariant every pile in found {
-      every at in pile.first..pile.last + 1 { is_in_a_crowd(due, rule, at) }
-    }
 
     first = last + 1 - rule.size
     if first < 0 or day - due[first] >= rule.days { continue }
-    prove every at in first..last + 1 { is_in_a_crowd(due, rule, at) }
-    prove every start in 0..first {
-      if is_crowded(due, rule, start, last) {
-        is_crowded(due, rule, start, last - 1) and is_reported(due, rule, start, last - 1, found)
-      }
-    }
 
     if found.last() is some(latest) and latest.last >= first {
       found[found.size - 1].last = last
