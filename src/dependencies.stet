@@ -82,6 +82,7 @@ fn Search.enter(edit self, name: Text) {
   @path.push(name)
 }
 
+// The end of the path waits for nothing, so it comes next in the order.
 fn Search.leave(edit self) {
   proved require not @path.is_empty() and @awaited_by(@path[@path.size - 1]) is none
 
@@ -119,6 +120,7 @@ pub spec fn comes_before(order: Set<Text>, a: Text, b: Text) -> Bool {
   order.position(a) is some(first) and order.position(b) is some(second) and first < second
 }
 
+// Each event in the order so far is in a circle, or comes after the events that it depends on.
 pub spec fn is_in_order(events: Events, order: Set<Text>, circles: [Circle]) -> Bool {
   every name, timing in events {
     (start, end) = (timing.phrase.start.anchor, timing.phrase.end.anchor)
@@ -155,6 +157,7 @@ pub proof fn circles_are_closed(events: Events, circles: [Circle], name: Text) {
       or is_named(circles, timing.phrase.end.anchor))
 }
 
+// No circle has got into the order without one of its events being named.
 spec fn holds_no_other_circle(events: Events, order: Set<Text>, circles: [Circle]) -> Bool {
   every names: Set<Text> {
     if is_circular(events, names) and every name in names { not is_named(circles, name) } {

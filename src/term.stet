@@ -130,6 +130,14 @@ pub fn Term.deadlines(self, course: Course) -> List<Deadline> {
 
 // Where a phrase lands, without moving off a closed day.
 pub fn Term.lookup(self, phrase: Phrase) -> Span? {
+  claim if @dates.get(phrase.start.anchor) is some(start)
+      and @dates.get(phrase.end.anchor) is some(end)
+      and phrase.evaluate(@calendar, start, end) is :dated(landed) {
+    result == landed
+  } else {
+    result is none
+  }
+
   outcome = Timing { phrase }.outcome(@calendar, @dates)
   if outcome is some(:dated(date)) { date } else { none }
 }
