@@ -41,7 +41,7 @@ The spec leaves these open. Each has the answer that the program gives today.
 - "The week of" a range is the week of its first day.
 - The event that a deadline is counted from starts its work only if it's a handout's event, and came
   earlier in the previous term. Otherwise each term counts from its own deadline before, or from its
-  first day. A deadline that another has caught up with has no working time.
+  first day. An earlier deadline that has caught up with this one still counts as the one before.
 - A new tie between two deadlines, or a broken one, is a change of order.
 - Pile-ups that share a deadline are reported as one.
 - A deadline that the previous calendar can't date is listed as not compared, and doesn't stop a run.
