@@ -23,6 +23,16 @@ test "an event that moved has the same date in every handout, and others follow 
     ]
 }
 
+test "a date with no name moves only if it says to" {
+  monday = `{{Monday of week 2, short`
+  expect in_spring([
+    monday + `}}`,
+    monday + `, earlier if closed}}`,
+    monday + `, later if closed}}`,
+    monday + `, stay if closed}}`,
+  ]) == ["Jan 18", "Jan 15", "Jan 19", "Jan 18"]
+}
+
 expect in_spring([`{{term, title}}: {{break, title}} is {{break}}`])
   == ["Spring 2027: Spring Break is March 8–12"]
 
