@@ -36,6 +36,13 @@ test "a date with no name moves only if it says to" {
 expect in_spring([`{{term, title}}: {{break, title}} is {{break}}`])
   == ["Spring 2027: Spring Break is March 8–12"]
 
+test "a mark can be the argument of a LaTeX command" {
+  expect in_spring([
+    `\textbf{{{deadline proposal = Monday of week 2, later if closed}}} or so`,
+    `\date{{{proposal, short}}}`,
+  ]) == [`\textbf{Tuesday, January 19} or so`, `\date{Jan 19}`]
+}
+
 test "a circle is named, and so is each mark that it leaves without a date" {
   expect mistakes_in([`{{a = day after b}}`, `{{b = day before a}}`, `{{b, hidden}}`]) == [
     `1:1: circular definition: a -> b -> a`,

@@ -48,6 +48,11 @@ test "reports every bad mark, with its line" {
   ]
 }
 
+test "a mark that lacks a brace doesn't take the prose after it for a name" {
+  expect mistakes_in(`Due {{proposal}. Let \emph{\bf{n = meeting 2}}.`)
+    == [`a:1: this mark has no }}. For plain braces, write \{{`]
+}
+
 test "any prose around a mark is kept exactly" (before: Text, after: Text) {
   text = before.replace(`{{`, `\{{`) + ` {{x}} ` + after.replace(`{{`, `\{{`)
   kept = parse("a", text).pieces.map(piece => if piece is :prose(prose) { "{prose}" } else { "X" })
