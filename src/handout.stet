@@ -90,7 +90,7 @@ spec fn are_read_from(pieces: [Piece], sources: [Text]) -> Bool {
 }
 
 // Prose is as it was written, but for the backslash of an escape, and has no mark left in it.
-// A mark ends at the first closing braces, so it takes no prose with it.
+// A mark holds no brace but its own four, so it takes none of the prose's, nor what lies past one.
 spec fn is_read_from(piece: Piece, source: [u8]) -> Bool {
   size = source.size
   match piece {
@@ -102,7 +102,8 @@ spec fn is_read_from(piece: Piece, source: [u8]) -> Bool {
     :mark(_) => size >= 4
       and source[..2] == `{{`.bytes
       and source[size - 2..] == `}}`.bytes
-      and lacks_pair(source[2..size - 2], '}')
+      and not source[2..size - 2].has('{')
+      and not source[2..size - 2].has('}')
     :unreadable(_) => true
   }
 }
