@@ -41,22 +41,28 @@ pub fn parse(name: Str, text: Str) -> Handout {
 
   var pieces = List<Piece>(), rest = text, line = 1
   var sources: ProofOnly<List<Text>> = proof_only([])
-  while rest.cut_text(`{{`) is (prose, some(opened)) {
+  while rest.cut_text(`{{`) is (before, some(after)) {
     invariant sources.flat_map(source => source.bytes) + rest.bytes == text.bytes
     invariant are_read_from(pieces, sources)
 
-    line += prose.count("\n")
-    rest = opened
-    if prose.strip_suffix("\\") is some(before_escape) {
+    line += before.count("\n")
+    if before.strip_suffix("\\") is some(before_escape) {
       pieces.push(:prose(before_escape + `{{`))
-      sources = proof_only(sources + [prose + `{{`])
+      sources = proof_only(sources + [before + `{{`])
+      rest = after
       continue
     }
 
-    pieces.push(:prose(prose))
+    // The first of three braces is prose, as in LaTeX's \textbf{{{proposal}}}.
+    (prose, opened) = match after.strip_prefix(`{`) {
+      some(past_third) => (before + `{`, past_third)
+      none => (copy before, after)
+    }
+
     sources = proof_only(sources + [prose])
+    pieces.push(:prose(prose))
     place = Place { file: name, line }
-    if opened.cut_text(`{{`).0.cut_text(`}}`) is (inside, some(_)) {
+    if opened.cut('{').0.cut_text(`}}`) is (inside, some(_)) and not inside.has('}') {
       pieces.push(Piece.mark(parse_mark(inside, place)) catch e {
         :unreadable(Remark { place, message: e.message })
       })
@@ -71,6 +77,7 @@ pub fn parse(name: Str, text: Str) -> Handout {
       }))
 
       sources = proof_only(sources + [`{{`])
+      rest = opened
     }
   }
 
