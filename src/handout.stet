@@ -44,6 +44,7 @@ pub fn parse(name: Str, text: Str) -> Handout {
   while rest.cut_text(`{{`) is (before, some(after)) {
     invariant sources.flat_map(source => source.bytes) + rest.bytes == text.bytes
     invariant are_read_from(pieces, sources)
+    invariant pieces.is_empty() or not is_plain(pieces[pieces.size - 1], sources[pieces.size - 1])
 
     line += before.count("\n")
     if before.strip_suffix("\\") is some(before_escape) {
@@ -94,6 +95,21 @@ pub spec fn is_split_from(handout: Handout, text: Str) -> Bool {
 spec fn are_read_from(pieces: [Piece], sources: [Text]) -> Bool {
   pieces.size == sources.size
     and every at, piece in pieces { is_read_from(piece, sources[at].bytes) }
+    and every at in 1..pieces.size {
+      if is_plain(pieces[at - 1], sources[at - 1]) {
+        stops_at_mark(sources[at - 1].bytes, pieces[at])
+      }
+    }
+}
+
+// Prose that doesn't end in an escape.
+spec fn is_plain(piece: Piece, source: Text) -> Bool {
+  piece is :prose(prose) and prose.size == source.size
+}
+
+// A mark's opening braces can't be split between two pieces of prose, or be an escape's.
+spec fn stops_at_mark(prose: [u8], next: Piece) -> Bool {
+  next is not :prose(_) and not prose.ends_with("\\") and not prose.ends_with(`\{`)
 }
 
 // Prose is as it was written, but for the backslash of an escape, and has no mark left in it.

@@ -25,6 +25,11 @@ test "reads each part of a mark, even across lines" {
 
 expect parse("a", `m = \{{1}, {2}};`).pieces == [:prose(`m = {{`), :prose(`1}, {2}};`)]
 
+test "a backslash escapes the two braces after it, whatever is around them" {
+  expect parse("a", `a\\{{x}}`).pieces == [:prose(`a\{{`), :prose(`x}}`)]
+  expect parse("a", `\{{{x}}\}`).pieces == [:prose(`{{`), :prose(`{x}}\}`)]
+}
+
 test "reports every bad mark, with its line" {
   lines: List<Text> = [
     `{{week`,

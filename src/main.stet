@@ -73,6 +73,9 @@ fn run(options: Options) -> Report {
 
   claim if succeeds and options.out is not none { files.write_folder returned _ }
 
+  // A circle or a mark with no date also stops a run that only reports.
+  claim if succeeds { fill.fill_handouts returned _ }
+
   check_out(options)
   originals = files.read_folder(options.handouts.path())
   course = Course.new(handouts_in(originals))
