@@ -43,6 +43,14 @@ test "a mark can be the argument of a LaTeX command" {
   ]) == [`\textbf{Tuesday, January 19} or so`, `\date{Jan 19}`]
 }
 
+test "a deadline is still one after any kind of space" {
+  space = each("\u{202f}", "\u{2009}", "\u{3000}")
+  expect mistakes_in([`{{deadline` + space + `essay = Monday of week 2}}`]) == [
+    `1:1: this deadline lands on Monday, January 18, which is closed. `
+      + `Add "earlier if closed", "later if closed" or "stay if closed"`,
+  ]
+}
+
 test "a circle is named, and so is each mark that it leaves without a date" {
   expect mistakes_in([`{{a = day after b}}`, `{{b = day before a}}`, `{{b, hidden}}`]) == [
     `1:1: circular definition: a -> b -> a`,

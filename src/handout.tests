@@ -58,6 +58,12 @@ test "a mark that lacks a brace doesn't take the prose after it for a name" {
     == [`a:1: this mark has no }}. For plain braces, write \{{`]
 }
 
+test "\"deadline\" with anything stuck to it isn't taken for part of a name" {
+  label = each("deadline: x", "deadline~x", "deadline&nbsp;x", "**Deadline** x", "\n> deadline x")
+  expect mistakes_in(`{{` + label + ` = meeting 1}}`)
+    == [`a:1: to define a deadline, write just "deadline", a space and its name`]
+}
+
 test "any prose around a mark is kept exactly" (before: Text, after: Text) {
   text = before.replace(`{{`, `\{{`) + ` {{x}} ` + after.replace(`{{`, `\{{`)
   kept = parse("a", text).pieces.map(piece => if piece is :prose(prose) { "{prose}" } else { "X" })
