@@ -94,6 +94,14 @@ test "words that make no step are left as a name, which will be reported as unkn
   expect parse_phrase(text) == Phrase.of_name(text)
 }
 
+test "every kind of space parts two words" {
+  for code in 0..0x11_0000 {
+    if Char.of(u32(code)) is some(c) and c.is_space() {
+      expect words_of("{c}work{c}{c}plan{c}") == ["work", "plan"]
+    }
+  }
+}
+
 test "a name can be any words that aren't a phrase" {
   expect parse_name(" The  Proof of Concept ") == "proof of concept"
   expect parse_name("First Draft") == "first draft" and parse_name("EXPOSÉ") == "exposé"

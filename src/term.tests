@@ -1,4 +1,5 @@
 // Compares generated courses, from their text to their dates, with the slow model.
+import unicode
 import ./draw
 import ./fill
 import ./helpers { course_of, spring_text, term_of }
@@ -62,4 +63,16 @@ test "a jumble of words is filled in or reported, and never crashes" (picks: Lis
   _ = fill.fill_handouts(course, term_of(course, spring_text)) catch e {
     expect not e.remarks.is_empty()
   }
+}
+
+fn without_letters(text: Str) -> Text {
+  text.char_list().filter(c => not unicode.is_letter(unicode.fold_char(c))).map(c => "{c}").join("")
+}
+
+test "a mark that begins with \"deadline\" gives one or is reported" (before: Text, after: Text) {
+  label = "{without_letters(before)}deadline{without_letters(after)} essay"
+  course = course_of([`{{` + label + ` = meeting 1}}`]) catch _ { return }
+  term = term_of(course, spring_text)
+  _ = fill.fill_handouts(course, term) catch _ { return }
+  expect term.deadlines(course).size == 1
 }
