@@ -22,8 +22,7 @@ const ordinals: List<Text> = [
 
 // Case, spacing and "the" never matter. Word processors leave no-break spaces in pasted text.
 pub fn words_of(text: Str) -> List<Text> {
-  plain = unicode.name_key(text).replace("\u{a0}", " ")
-  plain.words().filter(word => word != "the").map(word => "{word}")
+  unicode.words(unicode.name_key(text)).filter(word => word != "the").map(word => "{word}")
 }
 
 pub fn parse_phrase(text: Str) -> Phrase {

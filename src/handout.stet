@@ -1,6 +1,7 @@
 // Splits a handout into prose and marks. The fullest mark is:
 //
 //     {{deadline draft = a week after the proposal, later if closed, assigned meeting 4, short}}
+import unicode
 import ./grammar { Unreadable }
 import ./phrase { Phrase }
 import ./remark { Place, Remark }
@@ -159,11 +160,23 @@ fn parse_head(head: Str, place: Place) -> Mark {
   words = grammar.words_of(label)
   is_deadline = words is ["deadline", ..]
   name = grammar.parse_name(words[if is_deadline { 1 } else { 0 }..].join(" "))
+
+  // Otherwise "deadline: essay" would be a plain event, which may fall on a closed day.
+  if not is_deadline and first_letters(name) == "deadline" {
+    fail Unreadable { message: `to define a deadline, write just "deadline", a space and its name` }
+  }
+
   Mark {
     place,
     defines: name,
     timing: Timing { phrase: grammar.parse_phrase(definition), is_deadline },
   }
+}
+
+// The first run of letters, as "week" is in "**week**~3".
+fn first_letters(text: Str) -> Str {
+  from_letter = unicode.split_prefix_where(text, c => not unicode.is_letter(c)).1
+  unicode.split_prefix_where(from_letter, c => unicode.is_letter(c)).0
 }
 
 fn Mark.add_clause(edit self, words: [Text]) {
