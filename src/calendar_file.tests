@@ -73,3 +73,9 @@ test "refuses a class that meets on the weekend, in place of leaving those meeti
   calendar = parse("cal", "{text}\nweekend: Sunday").calendar
   expect calendar.nth(2, :meeting, calendar.term) == helpers.day("2027-01-16")
 }
+
+test "a second holiday on a line isn't taken for part of the first one's title" {
+  line = `closed: 2027-01-18 "King Day", 2027-02-03 "Wellness Day"`
+  expect mistakes_in("{line}\n{spring_text}")
+    == ["cal:1: a line holds one date or range, and ends with its title's second quote"]
+}
