@@ -79,3 +79,22 @@ test "a second holiday on a line isn't taken for part of the first one's title" 
   expect mistakes_in("{line}\n{spring_text}")
     == ["cal:1: a line holds one date or range, and ends with its title's second quote"]
 }
+
+const labels: List<Text> = ["closed", "closed recess", "no class"]
+const joints: List<Text> = [", ", " ", "; ", " and ", " to ", "\r", "\nclosed: "]
+
+test "however days off are listed, none is a meeting unless the calendar is refused" (
+  label: u8,
+  entries: List<(u8, Bool)>,
+) {
+  days_off = ["2027-01-13", "2027-02-03", "2027-03-24"].first_items(entries.size)
+  var text = "{spring_text}\n{labels[label % labels.size]}: "
+  for at, date in days_off {
+    (joint, has_title) = entries[at]
+    if at > 0 { text.add(joints[joint % joints.size]) }
+    text.add(if has_title { "{date} \"Day Off\"" } else { "{date}" })
+  }
+
+  calendar = parse("cal", text).calendar catch _ { return }
+  expect days_off.all(date => not calendar.is_a(:meeting, helpers.day(date)))
+}
