@@ -54,6 +54,7 @@ The spec leaves these open. Each has the answer that the program gives today.
 - "Worth a look" lists dates that fell on a closed day by chance, which `stay if closed` quiets, and
   deadlines before or after the term and all of the calendar's named dates.
 - Nothing in the report changes the exit code.
+- A calendar's line holds one date or range, and its title can't hold a `"`.
 - An extra class opens a day of the weekend. On a closed date, a canceled one or outside the term,
   it's a mistake.
 - Hidden files and names that end in `~` are passed over. A link among the handouts stops the run.

@@ -156,8 +156,14 @@ fn parse_dates(value: Str) -> (Span, Str?) {
   }
 
   quoted = after_quote else return (Span { first, last }, none)
-  title = quoted.strip_suffix("\"")
+  (title, some(rest)) = quoted.cut('"')
     else fail Unreadable { message: "expected a quote at the end of the line" }
+  if not rest.is_empty() {
+    fail Unreadable {
+      message: "a line holds one date or range, and ends with its title's second quote",
+    }
+  }
+
   (Span { first, last }, title)
 }
 
