@@ -94,6 +94,11 @@ test "words that make no step are left as a name, which will be reported as unkn
   expect parse_phrase(text) == Phrase.of_name(text)
 }
 
+test "weeks can't be counted \"on or after\" a day, which would make one six days long" {
+  text = each("a week on or after proposal", "2 weeks on or before proposal")
+  expect parse_phrase(text) == Phrase.of_name(text)
+}
+
 test "every kind of space parts two words" {
   for code in 0..0x11_0000 {
     if Char.of(u32(code)) is some(c) and c.is_space() {
