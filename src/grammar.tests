@@ -99,6 +99,19 @@ test "weeks can't be counted \"on or after\" a day, which would make one six day
   expect parse_phrase(text) == Phrase.of_name(text)
 }
 
+test "whole weeks from a Wednesday end on a Wednesday, however they're worded" {
+  count = each("", "a", "one", "2", "three", "first", "2nd", "next", "last", "second-to-last")
+  unit = each("week", "weeks")
+  way = each("after", "before", "on or after", "on or before")
+  parsed = parse_phrase("{count} {unit} {way} the proposal")
+  if parsed.start.anchor != "proposal" { return }  // It will be reported as an unknown name.
+
+  proposal = dates_of("proposal")
+  expect parsed.evaluate(spring(), proposal, proposal) is :dated(date)
+    and date.is_one_day()
+    and days.weekday_of(date.first) == :wednesday
+}
+
 test "every kind of space parts two words" {
   for code in 0..0x11_0000 {
     if Char.of(u32(code)) is some(c) and c.is_space() {
