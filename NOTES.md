@@ -36,7 +36,7 @@ The spec leaves these open. Each has the answer that the program gives today.
 - Only the mark that defines an event can give it a direction. A deadline is a single day.
 - "After" and "before" a range leave all of it out: "Wednesday after the break" is never in the break.
 - "On or after" a range counts from its first day, and "on or before" back from its last, so both
-  can land inside it.
+  can land inside it. Neither can count weeks.
 - Work that starts at a range is counted from its last day.
 - Working time is the open days after the work starts, up to and including the deadline.
 - A week is seven days, from the end of the weekend, even if the term starts partway through it. If

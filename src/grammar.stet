@@ -112,6 +112,10 @@ fn steps_within(words: [Text]) -> List<Step>? {
 // The words before "after" or "before".
 fn steps_away(words: [Text], is_after: Bool) -> List<Step>? {
   is_inclusive = words.last_items(2) is ["on", "or"]
+
+  // If the day itself counted as the first of seven, a week would come out a day short.
+  if is_inclusive and words.any(word => word is "week" | "weeks") { return none }
+
   (n, kind) = try distance(if is_inclusive { words[..words.size - 2] } else { words }, is_after)
   var steps: List<Step> = [if is_after { :after(n, kind) } else { :before(n, kind) }]
 
