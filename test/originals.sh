@@ -39,3 +39,10 @@ test "$(cat out/exam.md)" = 2027-01-11
 ln -s ../original in/link.md
 run 2 in fresh
 test ! -e fresh
+rm in/link.md
+
+# An exam that only its folder keeps private stays private.
+mkdir -m 700 in/exams
+echo 'Due {{meeting 2}}' > in/exams/final.md
+run 0 in fresh
+test "$(ls -ld fresh/exams | cut -c 1-10)" = drwx------
