@@ -59,6 +59,7 @@ The spec leaves these open. Each has the answer that the program gives today.
   it's a mistake.
 - Hidden files and names that end in `~` are passed over. A link among the handouts stops the run.
 - `--out` can't hold an input or be inside one. Files there with a handout's name are replaced, and
-  others are listed and kept. A new file gets its original's permissions, and its owner may write it.
+  others are listed and kept. A new file, or a new folder inside `--out`, gets its original's
+  permissions, and its owner may write it.
 - Each file is replaced whole, but a run that's killed or fails while writing may leave some old and
   some new. Running it again mends that.

@@ -34,6 +34,7 @@ pub spec fn are_dated_copies(term: Term, originals: [File], copies: [File]) -> B
   copies.size == originals.size and every at, original in originals {
     copies[at].name == original.name
       and copies[at].mode == original.mode
+      and copies[at].folders == original.folders
       and if original.text() is some(text) {
         is_filled(term, handout.parse(original.name, text).pieces, copies[at].contents)
       } else {

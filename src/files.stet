@@ -3,7 +3,14 @@ import file_changes { SaveBatch, SaveOptions }
 import file_details
 import io
 
-pub data File { name: Text, contents: List<u8>, mode: Int }
+pub data File {
+  name: Text,
+  contents: List<u8>,
+  mode: Int,
+  folders: List<Subfolder>,  // those that its name passes through, outermost first
+}
+
+pub data Subfolder { name: Text, mode: Int }
 
 // Marks are only looked for in text. A picture or a PDF could hold two braces by chance.
 pub fn File.text(self) -> Str? {
@@ -24,10 +31,27 @@ pub fn read_folder(path: Path) -> List<File> {
   }
 
   folder = io.Folder.open_to_read(path)
-  file_names(folder).keys().map(name => {
-    details = file_details.metadata_in(folder, name) else fail folder.error(name, :missing)
-    File { name, contents: folder.read(name), mode: details.mode }
+  file_names(folder).keys().map(name => File {
+    name,
+    contents: folder.read(name),
+    mode: mode_of(folder, name),
+    folders: folders_around(folder, name),
   })
+}
+
+fn mode_of(folder: io.Folder, name: Str) -> Int {
+  (file_details.metadata_in(folder, name) else fail folder.error(name, :missing)).mode
+}
+
+fn folders_around(folder: io.Folder, name: Str) -> List<Subfolder> {
+  var found = List<Subfolder>()
+  for at, byte in name.bytes {
+    if byte == '/' {
+      found.push(Subfolder { name: name[..at], mode: mode_of(folder, name[..at]) })
+    }
+  }
+
+  found
 }
 
 pub fn overlap(a: Path, b: Path) -> Bool {
@@ -65,7 +89,9 @@ fn stage_all(edit batch: SaveBatch, path: Path, out: io.Folder, files: [File]) {
     invariant every file in files { _rest.has(parent_of(file)) or stage(file: file) returned _ }
 
     prove every file in files { parent_of(file) != parent or siblings.has(file) }
-    if not parent.is_empty() { out.make_folders(parent) }
+
+    // An exam may be private only because its folder is.
+    for each in siblings[0].folders { out.make_folders(each.name, (each.mode & 0o777) | 0o700) }
     folder = if parent.is_empty() { io.Folder.open_to_edit(path) } else { out.subfolder(parent) }
     stage_siblings(edit batch, folder, siblings)
   }
