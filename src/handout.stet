@@ -174,9 +174,8 @@ fn parse_head(head: Str, place: Place) -> Mark {
 }
 
 // The first run of letters, as "week" is in "**week**~3".
-fn first_letters(text: Str) -> Str {
-  from_letter = unicode.split_prefix_where(text, c => not unicode.is_letter(c)).1
-  unicode.split_prefix_where(from_letter, c => unicode.is_letter(c)).0
+fn first_letters(text: Str) -> Str? {
+  unicode.split_where(text, c => not unicode.is_letter(c)).first_where(run => not run.is_empty())
 }
 
 fn Mark.add_clause(edit self, words: [Text]) {
