@@ -13,6 +13,23 @@ The spec leaves these open. Each has the answer that the program gives today.
 - **What is "before"?** Today's marks on the previous term's calendar. Old output isn't read.
 - **When does the work for a deadline start?** Where its mark says. Otherwise at the earlier event
   that it's counted from, or else at the deadline before it, or else with the term.
+- **Can a deadline that the previous calendar can't date be "the deadline before" another?** No, in
+  neither term. So if it now falls just ahead of another, that one isn't said to have lost time.
+  Counting it in the new term alone would say so, but would compare unlike things.
+- **What if the previous calendar has an event's name as one of its own?** Its date there is the one
+  compared, without a word. It could be a mistake instead, as it is in the new calendar.
+- **Is `\\{{proposal}}` a LaTeX line break and a mark?** No: a backslash always escapes the two braces
+  after it, here and in `\{{{proposal}}\}`, so no date is written and nothing is said. Reading them
+  as marks would leave no way to write `\{{` itself.
+- **Should marks in a file that isn't UTF-8 stop the run?** They don't. A Word, UTF-16 or Latin-1
+  file is copied with its marks undated and is listed, and its deadlines aren't in the report.
+- **Is a `closed` date far from the term, such as last year's, a mistake?** No, and nor is `no class`
+  on a day without one. Nothing is said, so a mistyped year leaves a meeting on the real holiday.
+- **Should I be told of a deadline that's before its `assigned` date, or of another date that's
+  outside the term?** Only if the deadline has lost time. "Monday of week 1" is written without a
+  word in a term that starts on Wednesday.
+- **If I make an original private, should a copy that's already in `--out` become so?** It doesn't.
+  A file or a folder that's there keeps its permissions, and `--out` itself is made like any folder.
 
 ## Rules that must always hold
 1. A named event has the same date in every handout.
@@ -33,6 +50,8 @@ The spec leaves these open. Each has the answer that the program gives today.
 - A mark can't hold a brace. Of three opening braces in a row, the first is prose.
 - A circle is named from the event that's defined first. Of circles that share an event, only one is
   named until it's mended, but every mark that they leave without a date is listed.
+- Each end of a range is read alone: "first meeting to last meeting of week 3" starts in week 1.
+- "A" is the number 1, so `week A` is week 1.
 - Only the mark that defines an event can give it a direction. A deadline is a single day.
 - "After" and "before" a range leave all of it out: "Wednesday after the break" is never in the break.
 - "On or after" a range counts from its first day, and "on or before" back from its last, so both
@@ -48,9 +67,7 @@ The spec leaves these open. Each has the answer that the program gives today.
 - A new tie between two deadlines, or a broken one, is a change of order.
 - Pile-ups that share a deadline are reported as one.
 - A deadline that the previous calendar can't date is listed as not compared, and doesn't stop a run.
-  In neither term is it "the deadline before" another. One whose `assigned` date is missing is listed
-  too, but its order is still compared.
-- If the previous calendar has an event's name as one of its own, its date there is the one compared.
+  One whose `assigned` date is missing is listed too, but its order is still compared.
 - "Worth a look" lists dates that fell on a closed day by chance, which `stay if closed` quiets, and
   deadlines before or after the term and all of the calendar's named dates.
 - Nothing in the report changes the exit code.

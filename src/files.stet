@@ -73,7 +73,8 @@ pub fn write_folder(path: Path, files: [File]) -> List<Text> {
   out = io.Folder.open_or_create(path)
   _lock = out.lock()  // Two runs with different calendars mustn't each write half.
 
-  // Files are staged first, so that a full disk doesn't leave a mix of old and new dates.
+  // Files are staged first, so that a full disk seldom leaves a mix of old and new dates. It can,
+  // since a batch is put in place once it has 200 files, 50 folders or 64 MiB.
   file_changes.save_many((edit batch) => stage_all(edit batch, path, out, files))
   file_names(out).difference(Set.of(files.map(file => file.name))).keys()
 }
