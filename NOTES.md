@@ -45,7 +45,7 @@ The spec leaves these open. Each has the answer that the program gives today.
 ## Other rules
 - Names ignore case, spacing and "the". One can't hold the word "to", or read as a phrase like
   "week 3". It's defined once, in a handout or in the calendar.
-- A definition that begins with "deadline" joined to punctuation or digits, as in `deadline: essay`,
+- A definition that begins with "deadline" joined to anything but a letter, as in `deadline: essay`,
   is a mistake. Later in a name, as in `essay deadline`, the word doesn't make a deadline.
 - A mark can't hold a brace. Of three opening braces in a row, the first is prose.
 - A circle is named from the event that's defined first. Of circles that share an event, only one is

@@ -162,7 +162,8 @@ fn parse_head(head: Str, place: Place) -> Mark {
   name = grammar.parse_name(words[if is_deadline { 1 } else { 0 }..].join(" "))
 
   // Otherwise "deadline: essay" would be a plain event, which may fall on a closed day.
-  if not is_deadline and first_letters(name) == "deadline" {
+  // A stray accent is taken off its letter, to count as the colon does.
+  if not is_deadline and first_letters(unicode.nfd(name)) == "deadline" {
     fail Unreadable { message: `to define a deadline, write just "deadline", a space and its name` }
   }
 

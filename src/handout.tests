@@ -59,7 +59,14 @@ test "a mark that lacks a brace doesn't take the prose after it for a name" {
 }
 
 test "\"deadline\" with anything stuck to it isn't taken for part of a name" {
-  label = each("deadline: x", "deadline~x", "deadline&nbsp;x", "**Deadline** x", "\n> deadline x")
+  label = each(
+    "deadline: x",
+    "deadline~x",
+    "deadline&nbsp;x",
+    "**Deadline** x",
+    "\n> deadline x",
+    "deadline\u{301} x",
+  )
   expect mistakes_in(`{{` + label + ` = meeting 1}}`)
     == [`a:1: to define a deadline, write just "deadline", a space and its name`]
 }
