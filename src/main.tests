@@ -187,6 +187,69 @@ test "compares with the previous term" with scenarios {
   })
 }
 
+const plain_spring = "term: 2027-01-11 to 2027-04-23\nmeets: Monday, Wednesday\n"
+
+// Only spring has the break that the draft is due after.
+fn with_draft_on(weekday: Str, scene: fn()) {
+  marks: List<Text> = [
+    `Outline: {{deadline outline = Friday of week 2}}`,
+    `Draft: {{deadline draft = the ` + weekday + ` after the spring break}}`,
+    `Essay: {{deadline essay = Friday of week 9}}`,
+  ]
+  scenarios.run(main, autostart: false, () => {
+    write_file("fall.txt", "term: 2026-08-31 to 2026-12-11\nmeets: Tuesday, Thursday\n")
+    write_file("spring.txt", plain_spring + "closed spring break: 2027-03-08 to 2027-03-12\n")
+    write_file("in/a.md", marks.join("\n"))
+    scene()
+  })
+}
+
+test "tells of time lost to a deadline that the previous calendar can't date" with scenarios {
+  with_draft_on("Monday", () => {
+    expected = """
+      Schedule:
+        Friday, January 22  outline due  a.md:1
+        Monday, March 15    draft due    a.md:2
+        Friday, March 19    essay due    a.md:3
+
+      Pile-ups: none
+
+      Changes of order: none
+
+      Less working time:
+        essay: 4 working days after draft (Mar 15), down from 35
+
+      Not compared, as the previous calendar lacks a date:
+        draft
+
+      """
+    expect run_command("in -c spring.txt -p fall.txt") == CommandResult { stdout: expected }
+  })
+}
+
+test "a deadline with no old date takes no time from one on its own day" with scenarios {
+  with_draft_on("Friday", () => {
+    expected = """
+      Schedule:
+        Friday, January 22  outline due  a.md:1
+        Friday, March 19    draft due    a.md:2
+        Friday, March 19    essay due    a.md:3
+
+      Pile-ups:
+        Friday, March 19: draft (Mar 19), essay (Mar 19)
+
+      Changes of order: none
+
+      Less working time: none
+
+      Not compared, as the previous calendar lacks a date:
+        draft
+
+      """
+    expect run_command("in -c spring.txt -p fall.txt") == CommandResult { stdout: expected }
+  })
+}
+
 // The lines under a heading of the report.
 fn section(report: Str, title: Str) -> List<Text> {
   rest = report.cut_text("\n{title}:\n").1 else ""
