@@ -2,7 +2,7 @@
 import ./course { Course }
 import ./days { Day }
 import ./phrase { Phrase, Route, term_name }
-import ./term { Term }
+import ./term { Deadline, Term }
 import ./wording { day_text }
 
 data Shift { name: Text, was: Day, now: Day }
@@ -246,20 +246,23 @@ spec fn is_old_prior(course: Course, previous: Term, term: Term, shift: Shift, d
   }
 }
 
-// The same for the new term, where a deadline that has caught up with this one counts as earlier.
+// The same for the new term, where every deadline counts, whether or not it had a date before.
 spec fn is_new_prior(course: Course, previous: Term, term: Term, shift: Shift, day: Day) -> Bool {
-  if any other: Shift {
-    is_shift(course, previous, term, other) and leads(other, shift)
-  } {
-    (any other: Shift {
-      is_shift(course, previous, term, other) and leads(other, shift) and other.now == day
+  if any other: Deadline { leads(course, previous, term, other, shift) } {
+    (any other: Deadline {
+      leads(course, previous, term, other, shift) and other.due == day
     })
-      and every other: Shift {
-        not (is_shift(course, previous, term, other) and leads(other, shift) and day < other.now)
+      and every other: Deadline {
+        not (leads(course, previous, term, other, shift) and day < other.due)
       }
   } else {
     day == term.calendar.term.first
   }
 }
 
-spec fn leads(a: Shift, b: Shift) -> Bool { a.now < b.now or (a.now == b.now and a.was < b.was) }
+// The other deadline is now due on an earlier day, or used to be and has caught up with this one.
+spec fn leads(course: Course, previous: Term, term: Term, other: Deadline, shift: Shift) -> Bool {
+  was_earlier = previous.dates.get(other.name) is some(date) and date.last < shift.was
+  term.is_due(course, other.name, other.due)
+    and (other.due < shift.now or (other.due == shift.now and was_earlier))
+}

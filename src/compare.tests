@@ -67,9 +67,12 @@ test "each term's working days are counted from its own start, by its own weeken
     == ["a: 6 working days after Jan 13, down from 9"]
 }
 
-test "a deadline that isn't compared doesn't start another's work" {
+test "a deadline that isn't compared starts another's work, in the new term alone" {
   expect time_for(`{{deadline a = day after break, later if closed}} {{deadline b = meeting 20}}`)
-    == WorkingTime { not_compared: ["a"] }
+    == WorkingTime {
+      shorter: ["b: 10 working days after a (Mar 15), down from 47"],
+      not_compared: ["a"],
+    }
 }
 
 test "a deadline whose name the previous calendar has is compared with that date" {

@@ -77,7 +77,12 @@ fn start_of(now: Model, was: Model, due: Due) -> Start? {
 
   all = deadlines(now, was)
   came_before = all.filter(other => other.was < due.was).map(other => other.was).max()
-  comes_before = all
+
+  // One with no old date counts only on an earlier day, and is the last to be named in a tie.
+  undated = deadlines(now, now)
+    .filter(other => was.date(other.event) is none and other.now < due.now)
+    .map(other => Due { ..other, was: Int.min_value() })
+  comes_before = (all + undated)
     .filter(other => other.now < due.now or (other.now == due.now and other.was < due.was))
     .max_by(other => (other.now, other.was, other.position))
   Start {
