@@ -13,9 +13,6 @@ The spec leaves these open. Each has the answer that the program gives today.
 - **What is "before"?** Today's marks on the previous term's calendar. Old output isn't read.
 - **When does the work for a deadline start?** Where its mark says. Otherwise at the earlier event
   that it's counted from, or else at the deadline before it, or else with the term.
-- **Can a deadline that the previous calendar can't date be "the deadline before" another?** No, in
-  neither term. So if it now falls just ahead of another, that one isn't said to have lost time.
-  Counting it in the new term alone would say so, but would compare unlike things.
 - **What if the previous calendar has an event's name as one of its own?** Its date there is the one
   compared, without a word. It could be a mistake instead, as it is in the new calendar.
 - **Is `\\{{proposal}}` a LaTeX line break and a mark?** No: a backslash always escapes the two braces
@@ -38,7 +35,8 @@ The spec leaves these open. Each has the answer that the program gives today.
 3. A date that depends on a deadline follows it to where it moved.
 4. A circular definition is reported, and nothing in the circle or depending on it gets a date.
 5. "The fifth meeting" is the fifth time that the class really meets, and never a holiday.
-6. I'm told of every pile-up, change of order and loss of working time.
+6. I'm told of every pile-up, change of order and loss of working time, even a loss that's caused by
+   a deadline that last term's calendar can't date.
 7. My originals are never changed, my prose comes through as I wrote it, and nothing is written
    while any mark has no date.
 
@@ -68,6 +66,9 @@ The spec leaves these open. Each has the answer that the program gives today.
 - Pile-ups that share a deadline are reported as one.
 - A deadline that the previous calendar can't date is listed as not compared, and doesn't stop a run.
   One whose `assigned` date is missing is listed too, but its order is still compared.
+- In the new term alone, a deadline that the previous calendar can't date counts as "the deadline
+  before" one that's due on a later day, but not one on the same day. If it shares its day with a
+  deadline that has both dates, the report names that one.
 - "Worth a look" lists dates that fell on a closed day by chance, which `stay if closed` quiets, and
   deadlines before or after the term and all of the calendar's named dates.
 - Nothing in the report changes the exit code.

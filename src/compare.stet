@@ -15,6 +15,15 @@ spec fn are_all_shifts(course: Course, previous: Term, term: Term, all: [Shift])
   every shift: Shift { all.has(shift) == is_shift(course, previous, term, shift) }
 }
 
+// A newcomer is a deadline of the new term that the previous calendar can't date.
+spec fn are_all_newcomers(course: Course, previous: Term, term: Term, all: [Deadline]) -> Bool {
+  every deadline: Deadline {
+    all.has(deadline)
+      == (term.is_due(course, deadline.name, deadline.due)
+        and not previous.dates.has(deadline.name))
+  }
+}
+
 // The deadlines that have a date in both terms, in their previous order.
 fn shifts(course: Course, previous: Term, term: Term) -> List<Shift> {
   claim are_all_shifts(course, previous, term, result)
@@ -101,8 +110,8 @@ pub fn working_time(course: Course, previous: Term, term: Term) -> WorkingTime {
     }
   }
 
-  names = term.deadlines(course).map(deadline => deadline.name)
-  var found = WorkingTime { not_compared: names.filter(name => not previous.dates.has(name)) }
+  newcomers = term.deadlines(course).filter(deadline => not previous.dates.has(deadline.name))
+  var found = WorkingTime { not_compared: newcomers.map(deadline => deadline.name) }
   in_old_order = shifts(course, previous, term)
   in_new_order = in_old_order.sorted_by(shift => shift.now)
   for at, shift in in_old_order {
@@ -117,7 +126,7 @@ pub fn working_time(course: Course, previous: Term, term: Term) -> WorkingTime {
       }
     }
 
-    match measure(course, previous, term, shift, in_old_order, in_new_order) {
+    match measure(course, previous, term, shift, in_old_order, in_new_order, newcomers) {
       none => found.not_compared.push(shift.name)
       some(time) => if time.has < time.had { found.shorter.push(loss_text(shift, time)) }
     }
@@ -137,6 +146,7 @@ fn measure(
   shift: Shift,
   in_old_order: [Shift],
   in_new_order: [Shift],
+  newcomers: [Deadline],
 ) -> Allowance? {
   proved require previous.dates.get(term_name) == previous.calendar.term
   proved require term.dates.get(term_name) == term.calendar.term
@@ -145,11 +155,33 @@ fn measure(
   proved require are_all_shifts(course, previous, term, in_new_order)
   proved require in_old_order.sorted((a, b) => a.was < b.was)
   proved require in_new_order.sorted((a, b) => a.now < b.now)
+  proved require are_all_newcomers(course, previous, term, newcomers)
+  proved require newcomers.sorted((a, b) => a.due < b.due)
   claim (result is none) == lacks_assigned_date(course, previous, shift)
   claim if result is some(time) { is_measured(course, previous, term, shift, time) }
 
+  // Each of the new term's deadlines is in one of the two lists.
+  prove every other: Deadline {
+    if term.is_due(course, other.name, other.due) {
+      if previous.dates.get(other.name) is some(date) {
+        in_new_order.has(Shift { name: other.name, was: date.last, now: other.due })
+      } else {
+        newcomers.has(other)
+      }
+    }
+  }
+
+  prove every other in in_new_order {
+    leads(course, previous, term, Deadline { name: other.name, due: other.now }, shift)
+      == (other.now < shift.now or (other.now == shift.now and other.was < shift.was))
+  }
+
+  prove every other in newcomers {
+    leads(course, previous, term, other, shift) == (other.due < shift.now)
+  }
+
   own_start = own_work_start(course, previous, shift)
-  start = (copy own_start) else name_or_term_start(prior_now(in_new_order, shift))
+  start = (copy own_start) else name_or_term_start(prior_now(in_new_order, newcomers, shift))
   old_phrase = own_start else name_or_term_start(prior_before(in_old_order, shift))
   old_start = (try previous.lookup(old_phrase)).last
   new_start = (term.lookup(start) else panic("every mark has a date in the new term")).last
@@ -189,9 +221,11 @@ fn prior_before(in_old_order: [Shift], shift: Shift) -> Text? {
   (try in_old_order.last_where(other => other.was < shift.was)).name
 }
 
-// The deadline that comes before it now, or has caught up with it.
-fn prior_now(in_new_order: [Shift], shift: Shift) -> Text? {
-  (try in_new_order.last_where(other => (other.now, other.was) < (shift.now, shift.was))).name
+// The deadline that comes before it now, or has caught up with it, which a newcomer can't have.
+fn prior_now(in_new_order: [Shift], newcomers: [Deadline], shift: Shift) -> Text? {
+  compared = in_new_order.last_where(other => (other.now, other.was) < (shift.now, shift.was))
+  newcomer = newcomers.last_where(other => other.due < shift.now) else return compared?.name
+  if compared is some(other) and other.now >= newcomer.due { other.name } else { newcomer.name }
 }
 
 fn name_or_term_start(name: Text?) -> Phrase {
