@@ -250,6 +250,50 @@ test "a deadline with no old date takes no time from one on its own day" with sc
   })
 }
 
+fn with_quiz(scene: fn()) {
+  scenarios.run(
+    main,
+    autostart: false,
+    files: [("spring.txt", plain_spring), ("in/a.md", `Quiz: {{deadline quiz = meeting 2}}`)],
+    scene,
+  )
+}
+
+// Little-endian, and only for ASCII.
+fn utf16(text: Str) -> List<u8> { text.bytes.flat_map(byte => [byte, 0]) }
+
+test "names each handout with marks that isn't UTF-8, and writes nothing" with scenarios {
+  with_quiz(() => {
+    write_file("in/Essay.TXT", utf16(`Due {{deadline essay = meeting 5}}` + "\n"))
+    write_file("in/fr/cv.tex", concat(["R", [0xe9], `sum`, [0xe9], ` {{quiz}}`]))
+    advice = "this file has marks, but isn't UTF-8 text. Save it as UTF-8"
+    expect run_command("in -c spring.txt -o out")
+      == CommandResult { exit_code: 1, stderr: "Essay.TXT:1: {advice}\nfr/cv.tex:1: {advice}\n" }
+    expect read_file("out/a.md") is none
+  })
+}
+
+test "copies and lists other files that aren't UTF-8" with scenarios {
+  with_quiz(() => {
+    write_file("in/data.txt", utf16(`{1, 2}` + "\n"))
+    write_file("in/scan.pdf", concat(["%PDF", [0], `{{`, [0]]))
+    expected = """
+      Schedule:
+        Wednesday, January 13  quiz due  a.md:1
+
+      Pile-ups: none
+
+      Not UTF-8 text, so not searched for marks:
+        data.txt
+        scan.pdf
+
+      Wrote 3 files to out
+
+      """
+    expect run_command("in -c spring.txt -o out") == CommandResult { stdout: expected }
+  })
+}
+
 // The lines under a heading of the report.
 fn section(report: Str, title: Str) -> List<Text> {
   rest = report.cut_text("\n{title}:\n").1 else ""
