@@ -294,6 +294,47 @@ test "copies and lists other files that aren't UTF-8" with scenarios {
   })
 }
 
+table Ending | text: Str  | is_handout: Bool {
+  txt        | ".txt"     | true
+  md         | ".md"      | true
+  tex        | ".tex"     | true
+  htm        | ".htm"     | true
+  html       | ".html"    | true
+  capitals   | ".HTML"    | true
+  mixed      | ".v2.Md"   | true
+  word       | ".docx"    | false
+  packed     | ".txt.gz"  | false
+  in_folder  | ".md/logo" | false
+  no_dot     | "txt"      | false
+}
+
+// How many zero bytes come with each letter: 1 in UTF-16, and 3 in UTF-32.
+type Padding = Int where 0 <= it <= 3
+
+test "in any encoding, a handout's mark is dated or the run is refused" (
+  start: List<u8>,
+  padding: Padding,
+) with scenarios {
+  ending = each(Ending.all)
+  name = "b{ending.text}"
+  prose = start.filter(byte => byte != '{')  // This stands for accents, or a byte-order mark.
+  mark = ` {{quiz, iso}}`.bytes.flat_map(byte => List.filled(padding, u8(0)) + [byte])
+  with_quiz(() => {
+    write_file("in/" + name, prose + mark)
+    result = run_command("in -c spring.txt -o out")
+    written = read_file_bytes("out/" + name)
+    if padding == 0 and not prose.has(0) and prose.utf8() is not none {
+      expect result.exit_code == 0 and written == concat([prose, " 2027-01-13"])
+    } else if ending.is_handout {
+      expect result.exit_code == 1 and result.stderr.starts_with("{name}:")
+      expect written is none and read_file("out/a.md") is none
+    } else {
+      expect result.exit_code == 0 and written == prose + mark
+      expect section(result.stdout, "Not UTF-8 text, so not searched for marks") == [name]
+    }
+  })
+}
+
 // The lines under a heading of the report.
 fn section(report: Str, title: Str) -> List<Text> {
   rest = report.cut_text("\n{title}:\n").1 else ""
