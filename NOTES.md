@@ -18,8 +18,6 @@ The spec leaves these open. Each has the answer that the program gives today.
 - **Is `\\{{proposal}}` a LaTeX line break and a mark?** No: a backslash always escapes the two braces
   after it, here and in `\{{{proposal}}\}`, so no date is written and nothing is said. Reading them
   as marks would leave no way to write `\{{` itself.
-- **Should marks in a file that isn't UTF-8 stop the run?** They don't. A Word, UTF-16 or Latin-1
-  file is copied with its marks undated and is listed, and its deadlines aren't in the report.
 - **Is a `closed` date far from the term, such as last year's, a mistake?** No, and nor is `no class`
   on a day without one. Nothing is said, so a mistyped year leaves a meeting on the real holiday.
 - **Should I be told of a deadline that's before its `assigned` date, or of another date that's
@@ -39,6 +37,7 @@ The spec leaves these open. Each has the answer that the program gives today.
    a deadline that last term's calendar can't date.
 7. My originals are never changed, my prose comes through as I wrote it, and nothing is written
    while any mark has no date.
+8. No mark in a text handout goes out undated.
 
 ## Other rules
 - Names ignore case, spacing and "the". One can't hold the word "to", or read as a phrase like
@@ -75,6 +74,8 @@ The spec leaves these open. Each has the answer that the program gives today.
 - A calendar's line holds one date or range, and its title can't hold a `"`.
 - An extra class opens a day of the weekend. On a closed date, a canceled one or outside the term,
   it's a mistake.
+- A file with a zero byte isn't UTF-8 text. Handouts that have to be saved as UTF-8 are named at line
+  1, and before any other mistake is looked for, since they may define the events that others use.
 - Hidden files and names that end in `~` are passed over. A link among the handouts stops the run.
 - `--out` can't hold an input or be inside one. Files there with a handout's name are replaced, and
   others are listed and kept. A new file, or a new folder inside `--out`, gets its original's

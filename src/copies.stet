@@ -2,7 +2,28 @@
 import ./files { File }
 import ./fill { is_filled }
 import ./handout { Handout }
+import ./remark { Place, Remark }
 import ./term { Term }
+
+const handout_endings: List<Text> = [".txt", ".md", ".tex", ".htm", ".html"]
+
+// A copy of such a file would go out with its marks undated.
+pub fn check_encodings(originals: [File]) {
+  message = "this file has marks, but isn't UTF-8 text. Save it as UTF-8"
+  remark.stop_if_any(originals.filter_map(file => if has_unreadable_marks(file) {
+    some(Remark { place: Place { file: file.name, line: 1 }, message })
+  } else {
+    none
+  }))
+}
+
+// UTF-16 puts a zero byte beside each brace.
+fn has_unreadable_marks(file: File) -> Bool {
+  name = file.name.lower_ascii()
+  handout_endings.any(ending => name.ends_with(ending))
+    and file.text() is none
+    and file.contents.filter(byte => byte != 0).contains(`{{`)
+}
 
 // The files that are text.
 pub fn handouts_in(originals: [File]) -> List<Handout> {

@@ -2,7 +2,7 @@ import cli
 import io
 import ./calendar_file
 import ./compare
-import ./copies { are_dated_copies, dated_copies, handouts_in }
+import ./copies { are_dated_copies, check_encodings, dated_copies, handouts_in }
 import ./course { Course }
 import ./files
 import ./fill
@@ -78,6 +78,7 @@ fn run(options: Options) -> Report {
 
   check_out(options)
   originals = files.read_folder(options.handouts.path())
+  check_encodings(originals)
   course = Course.new(handouts_in(originals))
   term = read_term(course, options.calendar.path())
   filled = fill.fill_handouts(course, term)

@@ -38,10 +38,10 @@ test "prints the schedule" with scenarios {
 test "passes over hidden files and backups, and names files that aren't text" with scenarios {
   with_course(() => {
     for name in [".swap", "project/.swap", "syllabus.md~"] { write_file("in/" + name, proposal) }
-    write_file("in/latin1.txt", concat([`{{proposal}}`, [0xe9]]))
+    write_file("in/latin1.csv", concat([`{{proposal}}`, [0xe9]]))
     result = run_command("in -c spring")
     expect result.exit_code == 0
-    expect result.stdout.ends_with("\nNot UTF-8 text, so not searched for marks:\n  latin1.txt\n")
+    expect result.stdout.ends_with("\nNot UTF-8 text, so not searched for marks:\n  latin1.csv\n")
   })
 }
 
