@@ -335,6 +335,37 @@ test "in any encoding, a handout's mark is dated or the run is refused" (
   })
 }
 
+test "a mark can follow LaTeX's line break or its brace" with scenarios {
+  lines: List<Text> = [
+    `Due:\\{{deadline proposal = meeting 5}}`,
+    `\{{{quiz = meeting 2}}\}`,
+    `\\\{{not a mark}} and \{{nor this}}`,
+    `\\{{{demo = meeting 7}}}`,
+  ]
+  scenarios.run(main, autostart: false, () => {
+    write_file("spring.txt", plain_spring)
+    write_file("in/a.tex", lines.join("\n"))
+    expected = """
+      Schedule:
+        Wednesday, January 13  quiz          a.tex:2
+        Monday, January 25     proposal due  a.tex:1
+        Monday, February 1     demo          a.tex:4
+
+      Pile-ups: none
+
+      Wrote 1 file to out
+
+      """
+    expect run_command("in -c spring.txt -o out") == CommandResult { stdout: expected }
+    expect (read_file("out/a.tex") else "").lines() == [
+      `Due:\\Monday, January 25`,
+      `\{Wednesday, January 13\}`,
+      `\\{{not a mark}} and {{nor this}}`,
+      `\\{Monday, February 1}`,
+    ]
+  })
+}
+
 // The lines under a heading of the report.
 fn section(report: Str, title: Str) -> List<Text> {
   rest = report.cut_text("\n{title}:\n").1 else ""
