@@ -99,6 +99,9 @@ spec fn are_read_from(pieces: [Piece], sources: [Text]) -> Bool {
     and every at in 1..pieces.size {
       if is_plain(pieces[at - 1], sources[at - 1]) {
         stops_at_mark(sources[at - 1].bytes, pieces[at])
+      } else if pieces[at - 1] is :prose(_) {
+        // No third brace follows an escape.
+        if sources[at].is_empty() { at == pieces.size - 1 } else { sources[at][0] != '{' }
       }
     }
 }
@@ -110,7 +113,12 @@ spec fn is_plain(piece: Piece, source: Text) -> Bool {
 
 // A mark's opening braces can't be split between two pieces of prose, or be an escape's.
 spec fn stops_at_mark(prose: [u8], next: Piece) -> Bool {
-  next is not :prose(_) and not prose.ends_with("\\") and not prose.ends_with(`\{`)
+  next is not :prose(_) and not ends_in_odd_backslashes(prose)
+}
+
+spec fn ends_in_odd_backslashes(text: [u8]) -> Bool {
+  run_start = (text.find_last_where(byte => byte != '\\') else -1) + 1
+  (text.size - run_start) % 2 == 1
 }
 
 // Prose is as it was written, but for the backslash of an escape, and has no mark left in it.
@@ -121,6 +129,7 @@ spec fn is_read_from(piece: Piece, source: [u8]) -> Bool {
     :prose(prose) => (prose.bytes == source and lacks_pair(source, '{'))
       or (size >= 3
         and source[size - 3..] == `\{{`.bytes
+        and ends_in_odd_backslashes(source[..size - 2])
         and prose.bytes == source[..size - 3] + `{{`.bytes
         and lacks_pair(source[..size - 2], '{'))
     :mark(_) => size >= 4

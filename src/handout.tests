@@ -25,9 +25,25 @@ test "reads each part of a mark, even across lines" {
 
 expect parse("a", `m = \{{1}, {2}};`).pieces == [:prose(`m = {{`), :prose(`1}, {2}};`)]
 
-test "a backslash escapes the two braces after it, whatever is around them" {
-  expect parse("a", `a\\{{x}}`).pieces == [:prose(`a\{{`), :prose(`x}}`)]
-  expect parse("a", `\{{{x}}\}`).pieces == [:prose(`{{`), :prose(`{x}}\}`)]
+// The prose, with an X for each mark and a ? for each mistake.
+fn outline(text: Str) -> Text {
+  parts = parse("a", text).pieces.map(piece => match piece {
+    :prose(prose) => "{prose}"
+    :mark(_) => "X"
+    :unreadable(_) => "?"
+  })
+
+  parts.join("")
+}
+
+test "only an odd backslash before just two braces is an escape, and every other is kept" {
+  before = each("", "a", `\ `, `{`, `{{y}}`)
+  (shown, pairs) = (outline(before), `\\`.repeat(each(0..4)))
+  expect outline(before + pairs + `\{{x}}`) == shown + pairs + `{{x}}`
+  expect outline(before + pairs + `\\{{x}}`) == shown + pairs + `\\X`
+  expect outline(before + pairs + `\{{{x}}\}`) == shown + pairs + `\{X\}`
+  expect outline(before + pairs + `\\{{{x}}}`) == shown + pairs + `\\{X}`
+  expect outline(before + pairs + `\{{{{x}}`).contains("?")
 }
 
 test "reports every bad mark, with its line" {
@@ -73,6 +89,5 @@ test "\"deadline\" with anything stuck to it isn't taken for part of a name" {
 
 test "any prose around a mark is kept exactly" (before: Text, after: Text) {
   text = before.replace(`{{`, `\{{`) + ` {{x}} ` + after.replace(`{{`, `\{{`)
-  kept = parse("a", text).pieces.map(piece => if piece is :prose(prose) { "{prose}" } else { "X" })
-  expect kept.join("") == "{before} X {after}"
+  expect outline(text) == "{before} X {after}"
 }
