@@ -15,9 +15,6 @@ The spec leaves these open. Each has the answer that the program gives today.
   that it's counted from, or else at the deadline before it, or else with the term.
 - **What if the previous calendar has an event's name as one of its own?** Its date there is the one
   compared, without a word. It could be a mistake instead, as it is in the new calendar.
-- **Is `\\{{proposal}}` a LaTeX line break and a mark?** No: a backslash always escapes the two braces
-  after it, here and in `\{{{proposal}}\}`, so no date is written and nothing is said. Reading them
-  as marks would leave no way to write `\{{` itself.
 - **Is a `closed` date far from the term, such as last year's, a mistake?** No, and nor is `no class`
   on a day without one. Nothing is said, so a mistyped year leaves a meeting on the real holiday.
 - **Should I be told of a deadline that's before its `assigned` date, or of another date that's
@@ -35,8 +32,8 @@ The spec leaves these open. Each has the answer that the program gives today.
 5. "The fifth meeting" is the fifth time that the class really meets, and never a holiday.
 6. I'm told of every pile-up, change of order and loss of working time, even a loss that's caused by
    a deadline that last term's calendar can't date.
-7. My originals are never changed, my prose comes through as I wrote it, and nothing is written
-   while any mark has no date.
+7. My originals are never changed, my prose comes through as I wrote it, less only the backslash of
+   an escape, and nothing is written while any mark has no date.
 8. No mark in a text handout goes out undated.
 
 ## Other rules
@@ -44,7 +41,7 @@ The spec leaves these open. Each has the answer that the program gives today.
   "week 3". It's defined once, in a handout or in the calendar.
 - A definition that begins with "deadline" joined to anything but a letter, as in `deadline: essay`,
   is a mistake. Later in a name, as in `essay deadline`, the word doesn't make a deadline.
-- A mark can't hold a brace. Of three opening braces in a row, the first is prose.
+- A mark can't hold a brace. Of three opening braces in a row, the first is prose. Four are a mistake.
 - A circle is named from the event that's defined first. Of circles that share an event, only one is
   named until it's mended, but every mark that they leave without a date is listed.
 - Each end of a range is read alone: "first meeting to last meeting of week 3" starts in week 1.

@@ -46,10 +46,15 @@ pub fn parse(name: Str, text: Str) -> Handout {
     invariant sources.flat_map(source => source.bytes) + rest.bytes == text.bytes
     invariant are_read_from(pieces, sources)
     invariant pieces.is_empty() or not is_plain(pieces[pieces.size - 1], sources[pieces.size - 1])
+    invariant pieces.is_empty() or not sources[pieces.size - 1].is_empty()
+    invariant pieces.last() is not some(:prose(_)) or not rest.starts_with(`{`)
 
     line += before.count("\n")
-    if before.strip_suffix("\\") is some(before_escape) {
-      pieces.push(:prose(before_escape + `{{`))
+
+    // LaTeX's \\ and \{ are prose, even just before a mark.
+    backslashes = before.size - before.trim_end_chars("\\").size
+    if backslashes % 2 == 1 and not after.starts_with(`{`) {
+      pieces.push(:prose(before[..before.size - 1] + `{{`))
       sources = proof_only(sources + [before + `{{`])
       rest = after
       continue

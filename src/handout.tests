@@ -1,3 +1,5 @@
+import ./helpers { escaped }
+
 fn mistakes_in(text: Str) -> List<Text> {
   parse("a", text).pieces
     .filter_map(piece => if piece is :unreadable(why) { some("{why}") } else { none })
@@ -88,6 +90,12 @@ test "\"deadline\" with anything stuck to it isn't taken for part of a name" {
 }
 
 test "any prose around a mark is kept exactly" (before: Text, after: Text) {
-  text = before.replace(`{{`, `\{{`) + ` {{x}} ` + after.replace(`{{`, `\{{`)
-  expect outline(text) == "{before} X {after}"
+  (some(start), some(end)) = (escaped(before), escaped(after)) else return
+  expect outline(start + ` {{x}} ` + end) == "{before} X {after}"
+}
+
+test "any mix of backslashes and braces is kept exactly, if it can be written" {
+  prose = List.filled_by(each(0..=6), _ => each(`\`, `{`, `}`)).join("")
+  text = escaped(prose) else return
+  expect outline(text) == prose
 }

@@ -38,3 +38,10 @@ pub fn course_of(texts: [Text]) -> Course {
 pub fn term_of(course: Course, calendar_text: Str) -> Term {
   Term.new(course, calendar_file.parse("cal", calendar_text))
 }
+
+// What to write in a handout to get this prose, or none if README.md says that it can't be written.
+pub fn escaped(prose: Str) -> Text? {
+  (before, some(after)) = prose.cut_last_text(`{{`) else return prose
+  if before.replace(`\\`, "").ends_with(`\`) { return none }
+  (try escaped(before)) + `\{{` + after
+}

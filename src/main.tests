@@ -3,7 +3,7 @@ import server/scenarios {
   CommandResult, check_concurrent, main_host, read_file, read_file_bytes, run_command, write_file,
 }
 import ./draw
-import ./helpers { spring_text }
+import ./helpers { escaped, spring_text }
 import ./model_report
 
 const proposal = `Due {{deadline proposal = Monday of week 2, later if closed}}.`
@@ -141,8 +141,8 @@ test "any prose reaches the written file exactly" (before: Text, after: Text) wi
   with_course(() => {
     // A NUL would make it a picture.
     (start, end) = ("\u{feff}" + before.replace("\0", "\r\n"), after.replace("\0", "\r"))
-    marked = start.replace(`{{`, `\{{`) + ` {{proposal, iso}} ` + end.replace(`{{`, `\{{`)
-    write_file("in/a/b/prose.md", marked)
+    (some(head), some(tail)) = (escaped(start), escaped(end)) else return
+    write_file("in/a/b/prose.md", head + ` {{proposal, iso}} ` + tail)
     expect run_command("in -c spring -o out").exit_code == 0
     expect read_file("out/a/b/prose.md") == "{start} 2027-01-19 {end}"
   })
