@@ -366,6 +366,36 @@ test "a mark can follow LaTeX's line break or its brace" with scenarios {
   })
 }
 
+test "points out days off that change nothing in the term" with scenarios {
+  days_off = """
+    closed: 2026-01-18 "Martin Luther King Day"
+    closed: 2026-11-11 to 2026-11-12
+    closed: 2027-02-03
+    no class: 2027-03-23
+    no class: 2027-02-03
+    closed summer break: 2027-06-23 to 2027-06-30
+    no class: 2027-04-26
+    """
+  scenarios.run(main, autostart: false, () => {
+    write_file("spring.txt", plain_spring + days_off)
+    write_file("in/a.md", `Quiz: {{deadline quiz = meeting 3}}`)
+    expected = """
+      Schedule:
+        Monday, January 18  quiz due  a.md:1
+
+      Pile-ups: none
+
+      Worth a look:
+        spring.txt:3: this closed date is far from the term
+        spring.txt:8: this closed date is far from the term
+        spring.txt:6: this cancels no class
+        spring.txt:9: this cancels no class
+
+      """
+    expect run_command("in -c spring.txt") == CommandResult { stdout: expected }
+  })
+}
+
 // The lines under a heading of the report.
 fn section(report: Str, title: Str) -> List<Text> {
   rest = report.cut_text("\n{title}:\n").1 else ""
