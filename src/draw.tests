@@ -58,7 +58,18 @@ fn semester(edit rng: Rng, near: Int) -> Semester {
   always_open = Semester { ..drawn, weekend: :no_days, meets: [0, 1, 2, 3, 4, 5, 6] }
   drawn.extra =
     runs_in(edit rng, term, 2).filter(run => always_open.all(:meeting, run) == run.days())
+  drawn.closed += strays(edit rng, term)
+  drawn.canceled += strays(edit rng, term)
   drawn
+}
+
+// Dates that may have been mistyped: a year from the term, or close to 60 days from either end.
+fn strays(edit rng: Rng, term: Run) -> List<Run> {
+  List.filled_by(rng.below(3), _ => {
+    near = [term.first - 365, term.first - 60, term.last + 60, term.last + 365][rng.below(4)]
+    first = near - 2 + rng.below(5)
+    Run { first, last: first + rng.below(3) }
+  })
 }
 
 fn event(edit rng: Rng, id: Int, count: Int) -> Event {

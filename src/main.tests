@@ -421,6 +421,13 @@ test "a generated course gets the model's report and handouts" (seed: u64) with 
     expect section(report, "Less working time") == model_report.less_time(now, was)
     expect section(report, "Not compared, as the previous calendar lacks a date")
       == model_report.not_compared(now, was)
+
+    // The model leaves out closed days and deadlines outside the calendar, which come first.
+    looks = section(report, "Worth a look")
+    unmodeled = looks.count(
+      line => line.ends_with(" is a closed day") or line.ends_with(", outside the term")
+    )
+    expect looks[unmodeled..] == model_report.calendar_slips(now.semester, "spring")
     expect read_file("out/a/x.md") == now.filled() and read_file("out/b/x.md") == now.filled()
     expect read_file("in/a/x.md") == handouts[0] and read_file("in/b/x.md") == handouts[1]
   })

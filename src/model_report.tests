@@ -1,6 +1,6 @@
 // What the slow model says that the report should hold. Each takes a course that has been mended.
 import time
-import ./model { Event, Model, Run, date_of }
+import ./model { Event, Model, Run, Semester, date_of }
 
 fn short(day: Int) -> Text {
   date = date_of(day)
@@ -120,4 +120,25 @@ pub fn not_compared(now: Model, was: Model) -> List<Text> {
   undated = deadlines(now, now).filter(due => was.date(due.event) is none)
   unstarted = deadlines(now, was).filter(due => start_of(now, was, due) is none)
   (undated + unstarted).map(due => "e{due.event.id}")
+}
+
+// What's worth a look in a calendar's file. The lines are numbered from its text.
+pub fn calendar_slips(semester: Semester, file: Str) -> List<Text> {
+  term_days = semester.term.days()
+  runs = semester.closed + semester.canceled + [semester.recess].filter_map(run => run)
+  var far = List<Text>(), idle = List<Text>()
+  for at, line in semester.text().lines() {
+    run = runs.first_where(each => line.ends_with(": {each.iso()}")) else continue
+    if line.starts_with("closed")
+        and run.days().all(day => term_days.all(other => (day - other).abs() > 60)) {
+      far.push("{file}:{at + 1}: this closed date is far from the term")
+    }
+
+    if line.starts_with("no class")
+        and not run.days().any(day => term_days.has(day) and semester.meets.has(day.floor_mod(7))) {
+      idle.push("{file}:{at + 1}: this cancels no class")
+    }
+  }
+
+  far + idle
 }
