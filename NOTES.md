@@ -15,8 +15,6 @@ The spec leaves these open. Each has the answer that the program gives today.
   that it's counted from, or else at the deadline before it, or else with the term.
 - **What if the previous calendar has an event's name as one of its own?** Its date there is the one
   compared, without a word. It could be a mistake instead, as it is in the new calendar.
-- **Is a `closed` date far from the term, such as last year's, a mistake?** No, and nor is `no class`
-  on a day without one. Nothing is said, so a mistyped year leaves a meeting on the real holiday.
 - **Should I be told of a deadline that's before its `assigned` date, or of another date that's
   outside the term?** Only if the deadline has lost time. "Monday of week 1" is written without a
   word in a term that starts on Wednesday.
@@ -35,6 +33,7 @@ The spec leaves these open. Each has the answer that the program gives today.
 7. My originals are never changed, my prose comes through as I wrote it, less only the backslash of
    an escape, and nothing is written while any mark has no date.
 8. No mark in a text handout goes out undated.
+9. Nothing under "Worth a look" changes a date or the exit code.
 
 ## Other rules
 - Names ignore case, spacing and "the". One can't hold the word "to", or read as a phrase like
@@ -65,8 +64,6 @@ The spec leaves these open. Each has the answer that the program gives today.
 - In the new term alone, a deadline that the previous calendar can't date counts as "the deadline
   before" one that's due on a later day, but not one on the same day. If it shares its day with a
   deadline that has both dates, the report names that one.
-- "Worth a look" lists dates that fell on a closed day by chance, which `stay if closed` quiets, and
-  deadlines before or after the term and all of the calendar's named dates.
 - Nothing in the report changes the exit code.
 - A calendar's line holds one date or range, and its title can't hold a `"`.
 - An extra class opens a day of the weekend. On a closed date, a canceled one or outside the term,

@@ -9,14 +9,21 @@ import ./phrase { term_name }
 import ./remark { Place, Remark }
 
 // A name stays the same from term to term, for marks to use. A title is what students call it.
-pub data CalendarFile { calendar: Calendar, periods: Map<Text, Span>, titles: Map<Text, Text> }
+pub data CalendarFile {
+  calendar: Calendar,
+  periods: Map<Text, Span>,
+  titles: Map<Text, Text>,
+  days_off: DaysOff,
+}
+
+// The "closed" and "no class" lines, in the order that they're written.
+pub data DaysOff { closed: List<(Span, Place)> = [], no_class: List<(Span, Place)> = [] }
 
 // What the lines so far have said.
 type Draft {
   meets_on: (List<Weekday>, Place)? = none,
   weekend: (List<Weekday>, Place)? = none,
-  holidays: List<Span> = [],
-  canceled_classes: List<Span> = [],
+  days_off: DaysOff = DaysOff {},
   extra_classes: List<(Span, Place)> = [],
   periods: Map<Text, Span> = Map(),
   titles: Map<Text, Text> = Map(),
@@ -42,8 +49,8 @@ pub fn parse(file: Str, text: Str) -> CalendarFile {
     term,
     meets_on,
     weekend: draft.weekend?.0 else [:saturday, :sunday],
-    holidays: draft.holidays,
-    canceled_classes: draft.canceled_classes,
+    holidays: draft.days_off.closed.map(((span, _)) => span),
+    canceled_classes: draft.days_off.no_class.map(((span, _)) => span),
     extra_classes: draft.extra_classes.map(((span, _)) => span),
   }
 
@@ -67,7 +74,7 @@ pub fn parse(file: Str, text: Str) -> CalendarFile {
   }
 
   remark.stop_if_any(mistakes)
-  CalendarFile { calendar, periods: draft.periods, titles: draft.titles }
+  CalendarFile { calendar, periods: draft.periods, titles: draft.titles, days_off: draft.days_off }
 }
 
 fn meets_throughout(calendar: Calendar, span: Span) -> Bool {
@@ -98,13 +105,13 @@ fn Draft.read_line(edit self, line: Str, place: Place) {
     ["term"] => _ = @add_period(term_name, value)
     ["meets"] => set_weekdays(edit @meets_on, value, place)
     ["weekend"] => set_weekdays(edit @weekend, value, place)
-    ["closed"] => @holidays.push(parse_dates(value).0)
+    ["closed"] => @days_off.closed.push((parse_dates(value).0, place))
     ["closed", ..] => {
       span = @add_period(grammar.parse_name(words[1..].join(" ")), value)
-      @holidays.push(span)
+      @days_off.closed.push((span, place))
     }
     ["period", ..] => _ = @add_period(grammar.parse_name(words[1..].join(" ")), value)
-    ["no", "class"] => @canceled_classes.push(parse_dates(value).0)
+    ["no", "class"] => @days_off.no_class.push((parse_dates(value).0, place))
     ["extra", "class"] => @extra_classes.push((parse_dates(value).0, place))
     else => fail unknown_label()
   }

@@ -95,7 +95,7 @@ fn run(options: Options) -> Report {
     report.add_if_any("Not compared, as the previous calendar lacks a date", time.not_compared)
   }
 
-  report.add_if_any("Worth a look", review.odd_dates(course, term))
+  report.add_if_any("Worth a look", review.worth_a_look(course, term))
 
   attachments = originals.filter(file => file.text() is none).map(file => file.name)
   report.add_if_any("Not UTF-8 text, so not searched for marks", attachments)

@@ -94,8 +94,13 @@ spec fn is_in_a_crowd(due: [Day], rule: PileRule, at: Int) -> Bool {
   }
 }
 
+// Likely slips, a kind at a time. None of them stops a run.
+pub fn worth_a_look(course: Course, term: Term) -> List<Text> {
+  odd_dates(course, term) + far_holidays(term) + idle_cancellations(term)
+}
+
 // Dates that fell on a closed day by chance, and deadlines before or after the whole calendar.
-pub fn odd_dates(course: Course, term: Term) -> List<Text> {
+fn odd_dates(course: Course, term: Term) -> List<Text> {
   var found = List<Text>()
   for each in course.handouts {
     for piece in each.pieces {
@@ -130,5 +135,28 @@ fn is_closed_by_chance(calendar: Calendar, last_step: Step, day: Day) -> Bool {
     :after(_, kind) | :before(_, kind) | :nth(_, kind) | :nth_last(_, kind) =>
       kind is :weekday(_) and calendar.is_holiday(day)
     :nth_week(_) | :whole_week => false
+  }
+}
+
+// A closed date that's further than this from the term may have the wrong year.
+const near_days = 60
+
+fn far_holidays(term: Term) -> List<Text> {
+  Span { first, last } = term.calendar.term
+  term.days_off.closed
+    .filter(((span, _)) => span.last < first - near_days or span.first > last + near_days)
+    .map(((_, place)) => "{place}: this closed date is far from the term")
+}
+
+fn idle_cancellations(term: Term) -> List<Text> {
+  term.days_off.no_class
+    .filter(((span, _)) => not has_usual_class_day(term.calendar, span))
+    .map(((_, place)) => "{place}: this cancels no class")
+}
+
+// A day that's closed as well still counts.
+fn has_usual_class_day(calendar: Calendar, span: Span) -> Bool {
+  any day in max(span.first, calendar.term.first)..min(span.last, calendar.term.last) + 1 {
+    calendar.meets_on.has(days.weekday_of(day))
   }
 }

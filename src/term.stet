@@ -1,6 +1,6 @@
 // A course laid onto one calendar.
 import ./calendar { Calendar }
-import ./calendar_file { CalendarFile }
+import ./calendar_file { CalendarFile, DaysOff }
 import ./course { Course }
 import ./days { Day, Span }
 import ./dependencies { Circle, Events }
@@ -14,6 +14,7 @@ pub data Term {
   calendar: Calendar,
   periods: List<Span>,
   titles: Map<Text, Text>,
+  days_off: DaysOff,
   dates: Dates,
   conflicts: List<Remark>,  // circles, and events with a name that the calendar has taken
 }
@@ -59,6 +60,7 @@ pub fn Term.new(course: Course, source: CalendarFile) -> Term {
     calendar: source.calendar,
     periods: source.periods.values(),
     titles: source.titles,
+    days_off: source.days_off,
     dates,
     conflicts,
   }
