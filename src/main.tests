@@ -396,6 +396,35 @@ test "points out days off that change nothing in the term" with scenarios {
   })
 }
 
+test "points out a weekday outside the term, and work that's due too soon" with scenarios {
+  lines: List<Text> = [
+    `Read chapter 1 by {{Monday of week 1}}.`,
+    `The party is on {{party = Friday of the last week}}.`,
+    `Essay: {{deadline essay = meeting 3, assigned meeting 4}}`,
+    `Quiz: {{deadline quiz = Wednesday of week 5, assigned week 5}}`,
+    `Come on {{party}}. Grades follow by {{2 weeks after the end of term}}.`,
+  ]
+  scenarios.run(main, autostart: false, () => {
+    write_file("spring.txt", "term: 2027-01-13 to 2027-04-21\nmeets: Monday, Wednesday\n")
+    write_file("in/a.md", lines.join("\n"))
+    expected = """
+      Schedule:
+        Wednesday, January 20   essay due  a.md:3
+        Wednesday, February 10  quiz due   a.md:4
+        Friday, April 23        party      a.md:2
+
+      Pile-ups: none
+
+      Worth a look:
+        a.md:1: Monday, January 11 is outside the term
+        a.md:2: Friday, April 23 is outside the term
+        a.md:3: essay is due Wednesday, January 20, before it's assigned
+
+      """
+    expect run_command("in -c spring.txt") == CommandResult { stdout: expected }
+  })
+}
+
 // The lines under a heading of the report.
 fn section(report: Str, title: Str) -> List<Text> {
   rest = report.cut_text("\n{title}:\n").1 else ""
