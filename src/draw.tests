@@ -95,6 +95,12 @@ fn when(edit rng: Rng, id: Int, count: Int) -> When {
     return When { words: [:nth(1, :weekday(rng.below(7)))], base: :week(1 + rng.below(4)) }
   }
 
+  // Days of the first and last weeks are what fall outside the term.
+  if one_in(edit rng, 6) {
+    week: Words = if one_in(edit rng, 2) { :nth_week(1) } else { :last_week }
+    return When { words: [:nth(1, :weekday(rng.below(7))), week], base: :term }
+  }
+
   base: Base = match rng.below(12) {
     0 => :term
     1 => :recess

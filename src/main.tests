@@ -456,7 +456,9 @@ test "a generated course gets the model's report and handouts" (seed: u64) with 
     unmodeled = looks.count(
       line => line.ends_with(" is a closed day") or line.ends_with(", outside the term")
     )
-    expect looks[unmodeled..] == model_report.calendar_slips(now.semester, "spring")
+    expect looks[unmodeled..]
+      == model_report.calendar_slips(now.semester, "spring")
+        + model_report.mark_slips(now, "b/x.md")
     expect read_file("out/a/x.md") == now.filled() and read_file("out/b/x.md") == now.filled()
     expect read_file("in/a/x.md") == handouts[0] and read_file("in/b/x.md") == handouts[1]
   })

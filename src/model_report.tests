@@ -1,6 +1,6 @@
 // What the slow model says that the report should hold. Each takes a course that has been mended.
 import time
-import ./model { Event, Model, Run, Semester, date_of }
+import ./model { Event, Model, Run, Semester, When, Words, date_of }
 
 fn short(day: Int) -> Text {
   date = date_of(day)
@@ -141,4 +141,43 @@ pub fn calendar_slips(semester: Semester, file: Str) -> List<Text> {
   }
 
   far + idle
+}
+
+fn natural(day: Int) -> Text {
+  weekdays = ["Monday", "Tuesday", "Wednesday", "Thursday", "Friday", "Saturday", "Sunday"]
+  date = date_of(day)
+  "{weekdays[day.floor_mod(7)]}, {time.month_names[date.month - 1]} {date.day}"
+}
+
+// The words for the weekday and the week, if this is just a weekday of one of the term's weeks.
+fn weekday_and_week(when: When) -> (Words, Words)? {
+  words = match when.base {
+    :term => copy when.words
+    :week(n) => when.words + [Words.nth_week(n)]
+    else => return none
+  }
+
+  [weekday, within] = words else return none
+  is_weekday = weekday is :nth(1, :weekday(_)) | :nth_to_last(1, :weekday(_))
+  if is_weekday and within is :nth_week(_) | :last_week { (weekday, within) } else { none }
+}
+
+// What's worth a look in the handout that defines the events, one on each line.
+pub fn mark_slips(now: Model, file: Str) -> List<Text> {
+  var outside = List<Text>(), early = List<Text>()
+  for at, event in now.events {
+    day = (now.date(event) else panic("it was mended")).first
+    if not event.is_deadline
+        and weekday_and_week(event.when) is some(words)
+        and (event.until is not some(end) or weekday_and_week(end) == words)
+        and not now.semester.term.days().has(day) {
+      outside.push("{file}:{at + 1}: {natural(day)} is outside the term")
+    }
+
+    if event.assigned is some(when) and now.find(when) is some(run) and day < run.first {
+      early.push("{file}:{at + 1}: e{event.id} is due {natural(day)}, before it's assigned")
+    }
+  }
+
+  outside + early
 }

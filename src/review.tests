@@ -36,6 +36,22 @@ test "a generated course has the model's pile-ups" (seed: u64, size: Small, widt
     == model_report.piles(now, rule.size, rule.days)
 }
 
+test "what's worth a look in 200 generated courses is the model's, and of every kind" {
+  var all = List<Text>()
+  for seed in 0..200 {
+    (now, _) = draw.mended_terms(u64(seed))
+    course = course_of(now.handouts())
+    term = term_of(course, now.semester.text())
+    slips = model_report.calendar_slips(now.semester, "cal") + model_report.mark_slips(now, "2")
+    expect worth_a_look(course, term) == odd_dates(course, term) + slips
+    all += slips
+  }
+
+  for kind in ["far from the term", "no class", "is outside the term", "before it's assigned"] {
+    expect all.count(line => line.ends_with(kind)) >= 10
+  }
+}
+
 type Small = Int where 0 <= it <= 20
 
 test "a deadline is in one pile if a crowded window holds it, and otherwise in none" (
