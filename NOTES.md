@@ -15,9 +15,8 @@ The spec leaves these open. Each has the answer that the program gives today.
   that it's counted from, or else at the deadline before it, or else with the term.
 - **What if the previous calendar has an event's name as one of its own?** Its date there is the one
   compared, without a word. It could be a mistake instead, as it is in the new calendar.
-- **Should I be told of a deadline that's before its `assigned` date, or of another date that's
-  outside the term?** Only if the deadline has lost time. "Monday of week 1" is written without a
-  word in a term that starts on Wednesday.
+- **Is "Monday of the week of meeting 1" just a weekday of one of the term's weeks?** No, so it isn't
+  pointed out if it's outside the term. The week has to be given by its number, or as the last.
 - **If I make an original private, should a copy that's already in `--out` become so?** It doesn't.
   A file or a folder that's there keeps its permissions, and `--out` itself is made like any folder.
 

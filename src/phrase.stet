@@ -31,6 +31,16 @@ pub fn Phrase.name(self) -> Text? {
   if @start == @end and @start.steps.is_empty() { @start.anchor } else { none }
 }
 
+// Whether this says no more than "Monday of week 1" or "Friday of the last week" does.
+pub fn Phrase.is_weekday_of_term_week(self) -> Bool {
+  if @start != @end or @start.anchor != term_name { return false }
+  match @start.steps {
+    [:nth_week(_), day] | [:nth_last(1, :teaching_day), :whole_week, day] =>
+      day is :nth(1, :weekday(_)) | :nth_last(1, :weekday(_))
+    else => false
+  }
+}
+
 // The names that this depends on, each once.
 pub fn Phrase.anchors(self) -> List<Text> {
   if @start.anchor == @end.anchor { [@start.anchor] } else { [@start.anchor, @end.anchor] }

@@ -22,5 +22,9 @@ pub fn stop_if_any(remarks: [Remark]) {
   }
 
   if remarks.is_empty() { return }
-  fail Mistakes { remarks: remarks.sorted_by(remark => (remark.place.file[..], remark.place.line)) }
+  fail Mistakes { remarks: by_place(remarks) }
+}
+
+pub fn by_place(remarks: [Remark]) -> List<Remark> {
+  remarks.sorted_by(remark => (remark.place.file[..], remark.place.line))
 }

@@ -3,6 +3,7 @@ import ./calendar { Calendar }
 import ./course { Course }
 import ./days { Day, Span }
 import ./phrase { Step }
+import ./remark { Remark }
 import ./term { Deadline, Term }
 import ./wording
 
@@ -96,7 +97,11 @@ spec fn is_in_a_crowd(due: [Day], rule: PileRule, at: Int) -> Bool {
 
 // Likely slips, a kind at a time. None of them stops a run.
 pub fn worth_a_look(course: Course, term: Term) -> List<Text> {
-  odd_dates(course, term) + far_holidays(term) + idle_cancellations(term)
+  odd_dates(course, term)
+    + far_holidays(term)
+    + idle_cancellations(term)
+    + weekdays_outside_term(course, term)
+    + due_before_assigned(course, term)
 }
 
 // Dates that fell on a closed day by chance, and deadlines before or after the whole calendar.
@@ -159,4 +164,37 @@ fn has_usual_class_day(calendar: Calendar, span: Span) -> Bool {
   any day in max(span.first, calendar.term.first)..min(span.last, calendar.term.last) + 1 {
     calendar.meets_on.has(days.weekday_of(day))
   }
+}
+
+// A week is seven days, even if the term starts or ends partway through it.
+fn weekdays_outside_term(course: Course, term: Term) -> List<Text> {
+  var found = List<Remark>()
+  for each in course.handouts {
+    for piece in each.pieces {
+      :mark(mark) = piece else continue
+      if not mark.timing.is_deadline
+          and mark.timing.phrase.is_weekday_of_term_week()
+          and mark.timing.outcome(term.calendar, term.dates) is some(:dated(date))
+          and not term.calendar.term.has(date.first) {
+        message = "{wording.span_text(date)} is outside the term"
+        found.push(Remark { place: mark.place, message })
+      }
+    }
+  }
+
+  remark.by_place(found).map(each => "{each}")
+}
+
+fn due_before_assigned(course: Course, term: Term) -> List<Text> {
+  var found = List<Remark>()
+  for name, mark in course.definitions {
+    assigned = mark.assigned else continue
+    due = term.event_date(name).last
+    if term.lookup(assigned) is some(start) and due < start.first {
+      message = "{name} is due {wording.day_text(due)}, before it's assigned"
+      found.push(Remark { place: mark.place, message })
+    }
+  }
+
+  remark.by_place(found).map(each => "{each}")
 }

@@ -1,4 +1,5 @@
 import ./draw
+import ./handout
 import ./helpers { course_of, spring_text, term_of }
 import ./model_report
 
@@ -88,4 +89,57 @@ test "points out dates that are closed or late by chance, and not by choice" {
 test "the days between the term and finals aren't outside it" {
   course = course_of([`{{deadline essay = day before finals, stay if closed}}`])
   expect odd_dates(course, term_of(course, spring_text)).is_empty()
+}
+
+// This term starts and ends on a Wednesday, and the days just outside it are closed.
+const midweek_text = """
+  term: 2027-01-13 to 2027-04-21
+  meets: Wednesday
+  closed: 2027-01-12
+  closed: 2027-04-22
+  """
+
+fn looks_in(texts: [Text]) -> List<Text> {
+  course = course_of(texts)
+  worth_a_look(course, term_of(course, midweek_text))
+}
+
+test "a weekday of a week is outside the term, or not, where it ends up" {
+  expect looks_in([
+    `{{Tuesday of week 1, later if closed}} {{Thursday of the last week, earlier if closed}}`,
+    `{{Tuesday of the first week of the term, earlier if closed, hidden}}`,
+    `{{Thursday of week 15, stay if closed}} {{last Monday of week 1}}`,
+  ])
+    == [
+      "2:1: Monday, January 11 is outside the term",
+      "3:1: Thursday, April 22 is outside the term",
+      "3:1: Monday, January 11 is outside the term",
+    ]
+}
+
+test "other dates can be outside the term without a word, but not a deadline" {
+  expect looks_in([
+    `{{week 1}} {{start of week 1}} {{Monday of week 1 to Friday of week 1}}`,
+    `{{Monday before week 1}} {{a week after Friday of the last week}}`,
+    `{{talk = meeting 1}} {{Monday of the week of the talk}}`,
+    `{{deadline quiz = Monday of week 1}}`,
+  ]) == ["4:1: quiz is due Monday, January 11, outside the term"]
+}
+
+test "a deadline is before it's assigned, or not, where it ends up" {
+  expect looks_in([
+    `{{deadline a = Sunday of week 2, later if closed, assigned week 3}}`,
+    `{{deadline b = Saturday of week 2, earlier if closed, assigned Saturday of week 2}}`,
+  ]) == ["2:1: b is due Friday, January 22, before it's assigned"]
+}
+
+test "each kind of slip is listed by file, whatever order the files were read in" {
+  marks = `{{Monday of week 1}} {{deadline NAME = meeting 1, assigned meeting 2}}`
+  course = Course.new(["y", "x"].map(name => handout.parse(name, marks.replace("NAME", name))))
+  expect worth_a_look(course, term_of(course, midweek_text)) == [
+    "x:1: Monday, January 11 is outside the term",
+    "y:1: Monday, January 11 is outside the term",
+    "x:1: x is due Wednesday, January 13, before it's assigned",
+    "y:1: y is due Wednesday, January 13, before it's assigned",
+  ]
 }
