@@ -1,24 +1,12 @@
 # Notes
 
 ## Open questions
-The spec leaves these open. Each has the answer that the program gives today.
-- **Is a "teaching day" a day on which this class meets?** No: it's any open day of the term. A day
-  on which this class meets is a "meeting".
-- **What if a deadline lands on a closed day and declares no direction?** That's a mistake to mend.
-  The program neither picks a direction nor leaves the deadline there.
-- **What if the class meets on a day of the weekend?** That's a mistake in the calendar, which has to
-  say what the weekend really is. The program neither drops those meetings nor opens the day.
-- **Does a week-long break have a week number?** No. A week with no teaching day isn't counted.
-- **How many deadlines make a pile-up?** Two in three days running, unless the command says otherwise.
-- **What is "before"?** Today's marks on the previous term's calendar. Old output isn't read.
-- **When does the work for a deadline start?** Where its mark says. Otherwise at the earlier event
-  that it's counted from, or else at the deadline before it, or else with the term.
-- **What if the previous calendar has an event's name as one of its own?** Its date there is the one
-  compared, without a word. It could be a mistake instead, as it is in the new calendar.
+The spec and the tickets leave these open. Each has the answer that the program gives today.
 - **Is "Monday of the week of meeting 1" just a weekday of one of the term's weeks?** No, so it isn't
   pointed out if it's outside the term. The week has to be given by its number, or as the last.
-- **If I make an original private, should a copy that's already in `--out` become so?** It doesn't.
-  A file or a folder that's there keeps its permissions, and `--out` itself is made like any folder.
+- **What if "the deadline before" has no old date and is due before the term starts?** Work is counted
+  from it, as from any deadline. That gives more days than counting from the term's first day, and so
+  can make up for a loss.
 
 ## Rules that must always hold
 1. A named event has the same date in every handout.
@@ -48,6 +36,8 @@ The spec leaves these open. Each has the answer that the program gives today.
 - "After" and "before" a range leave all of it out: "Wednesday after the break" is never in the break.
 - "On or after" a range counts from its first day, and "on or before" back from its last, so both
   can land inside it. Neither can count weeks.
+- A deadline's work starts where its mark says. Otherwise it starts at the earlier event that it's
+  counted from, or else at the deadline before it, or else with the term.
 - Work that starts at a range is counted from its last day.
 - Working time is the open days after the work starts, up to and including the deadline.
 - A week is seven days, from the end of the weekend, even if the term starts partway through it. If
@@ -56,6 +46,7 @@ The spec leaves these open. Each has the answer that the program gives today.
 - The event that a deadline is counted from starts its work only if it's a handout's event, and came
   earlier in the previous term. Otherwise each term counts from its own deadline before, or from its
   first day. An earlier deadline that has caught up with this one still counts as the one before.
+- What's compared is today's marks on the previous term's calendar. Old output isn't read.
 - A new tie between two deadlines, or a broken one, is a change of order.
 - Pile-ups that share a deadline are reported as one.
 - A deadline that the previous calendar can't date is listed as not compared, and doesn't stop a run.
@@ -72,6 +63,6 @@ The spec leaves these open. Each has the answer that the program gives today.
 - Hidden files and names that end in `~` are passed over. A link among the handouts stops the run.
 - `--out` can't hold an input or be inside one. Files there with a handout's name are replaced, and
   others are listed and kept. A new file, or a new folder inside `--out`, gets its original's
-  permissions, and its owner may write it.
+  permissions, and its owner may write it. `--out` itself is made like any folder.
 - Each file is replaced whole, but a run that's killed or fails while writing may leave some old and
   some new. Running it again mends that.

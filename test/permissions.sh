@@ -26,3 +26,8 @@ permissions() (
 "$PROGRAM" in -c spring -o out > report
 permissions in > expected
 permissions out | diff expected -
+
+# The copies that are already there keep theirs.
+chmod -R go= in
+"$PROGRAM" in -c spring -o out > report
+permissions out | diff expected -
