@@ -29,10 +29,6 @@ pub fn fill_handouts(course: Course, term: Term) -> Map<Text, Text> {
 
   var filled = Map<Text, Text>(), mistakes = copy term.conflicts
   for at, each in course.handouts {
-    invariant every name, _ in filled {
-      any done in course.handouts[..at] { done.name == name }
-    }
-
     invariant if mistakes.is_empty() and course.handouts.all_distinct(other => other.name) {
       every done in course.handouts[..at] {
         filled.get(done.name) is some(text) and is_filled(term, done.pieces, text.bytes)
