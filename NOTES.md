@@ -2,11 +2,13 @@
 
 ## Open questions
 The spec and the tickets leave these open. Each has the answer that the program gives today.
-- **Is "Monday of the week of meeting 1" just a weekday of one of the term's weeks?** No, so it isn't
-  pointed out if it's outside the term. The week has to be given by its number, or as the last.
-- **What if "the deadline before" has no old date and is due before the term starts?** Work is counted
-  from it, as from any deadline. That gives more days than counting from the term's first day, and so
-  can make up for a loss.
+- **What if a held lesson misses the previous calendar's meetings, or shares one?** Then the lessons
+  don't fit there, so the flowing ones have no old dates. The held one keeps the date that its mark
+  gives, and deadlines that are counted from it are compared.
+- **What if the previous calendar has a flowing lesson's name?** That's its old date, as for any
+  event. It still takes its turn in the flow, so no other lesson moves.
+- **Do the marks in a spare or off row need dates in a term that never writes the row?** Yes. Only
+  those in a dropped lesson's row are let off, even from naming something that exists.
 
 ## Rules that must always hold
 1. A named event has the same date in every handout.
@@ -17,14 +19,20 @@ The spec and the tickets leave these open. Each has the answer that the program 
 5. "The fifth meeting" is the fifth time that the class really meets, and never a holiday.
 6. I'm told of every pile-up, change of order and loss of working time, even a loss that's caused by
    a deadline that last term's calendar can't date.
-7. My originals are never changed, my prose comes through as I wrote it, less only the backslash of
-   an escape, and nothing is written while any mark has no date.
+7. My originals are never changed, and my prose comes through as I wrote it, less only the backslash
+   of an escape, with the plan's rows laid out by date. Nothing is written while any mark has no
+   date, unless it's in a dropped lesson's row.
 8. No mark in a text handout goes out undated.
 9. Nothing under "Worth a look" changes a date or the exit code.
+10. In a plan, every meeting has exactly one row, and every lesson is written once, as I wrote it, or
+    is optional and reported as dropped.
+11. A lesson's row has the date that its name has in every handout.
+12. If any written row has `{{this due}}`, every deadline is listed in exactly one row, with its
+    final date.
 
 ## Other rules
 - Names ignore case, spacing and "the". One can't hold the word "to", or read as a phrase like
-  "week 3". It's defined once, in a handout or in the calendar.
+  "week 3" or as one of the plan's marks. It's defined once, in a handout or in the calendar.
 - A definition that begins with "deadline" joined to anything but a letter, as in `deadline: essay`,
   is a mistake. Later in a name, as in `essay deadline`, the word doesn't make a deadline.
 - A mark can't hold a brace. Of three opening braces in a row, the first is prose. Four are a mistake.
@@ -52,9 +60,22 @@ The spec and the tickets leave these open. Each has the answer that the program 
 - A deadline that the previous calendar can't date is listed as not compared, and doesn't stop a run.
   One whose `assigned` date is missing is listed too, but its order is still compared.
 - In the new term alone, a deadline that the previous calendar can't date counts as "the deadline
-  before" one that's due on a later day, but not one on the same day. If it shares its day with a
-  deadline that has both dates, the report names that one.
+  before" one that's due on a later day, but not one on the same day. It counts only if it's later
+  than where the work would otherwise start: the deadline before that has both dates, or else the
+  term's first day.
+- For "Worth a look", a weekday of one of the term's weeks gives the week by its number, or as the
+  last. So "Monday of the week of meeting 1" isn't pointed out.
 - Nothing in the report changes the exit code.
+- The plan's marks ignore case, spacing and "the", as names do. Only the colon makes `lesson:` a row
+  mark, so `{{lesson 1 = meeting 1}}` is a plain event.
+- A held lesson can't be optional. `{{this day}}` takes a style that shows a date, so not `title` or
+  `hidden`, and the other `this` marks take no clause. None of them can be part of a phrase.
+- `{{this due}}` keeps a name's capitals and its "the", with one space between its words.
+- Mistakes in the plan's shape, such as a missing end, are looked for once every mark can be read and
+  no name is defined twice. A mistake in a repeated row is listed once.
+- A held lesson with no date keeps the plan from being laid out. That's said once, and not at each
+  flowing lesson's mark.
+- "Worth a look" passes over a dropped lesson's row.
 - A calendar's line holds one date or range, and its title can't hold a `"`.
 - An extra class opens a day of the weekend. On a closed date, a canceled one or outside the term,
   it's a mistake.
