@@ -181,7 +181,8 @@ fn measure(
   }
 
   own_start = own_work_start(course, previous, shift)
-  start = (copy own_start) else name_or_term_start(prior_now(in_new_order, newcomers, shift))
+  start = (copy own_start)
+    else name_or_term_start(prior_now(in_new_order, newcomers, shift, term.calendar.term.first))
   old_phrase = own_start else name_or_term_start(prior_before(in_old_order, shift))
   old_start = (try previous.lookup(old_phrase)).last
   new_start = (term.lookup(start) else panic("every mark has a date in the new term")).last
@@ -222,10 +223,11 @@ fn prior_before(in_old_order: [Shift], shift: Shift) -> Text? {
 }
 
 // The deadline that comes before it now, or has caught up with it, which a newcomer can't have.
-fn prior_now(in_new_order: [Shift], newcomers: [Deadline], shift: Shift) -> Text? {
+// A newcomer counts only if it's later than where the work would start without it.
+fn prior_now(in_new_order: [Shift], newcomers: [Deadline], shift: Shift, term_start: Day) -> Text? {
   compared = in_new_order.last_where(other => (other.now, other.was) < (shift.now, shift.was))
   newcomer = newcomers.last_where(other => other.due < shift.now) else return compared?.name
-  if compared is some(other) and other.now >= newcomer.due { other.name } else { newcomer.name }
+  if newcomer.due > (compared?.now else term_start) { newcomer.name } else { compared?.name }
 }
 
 fn name_or_term_start(name: Text?) -> Phrase {
@@ -280,9 +282,13 @@ spec fn is_old_prior(course: Course, previous: Term, term: Term, shift: Shift, d
   }
 }
 
-// The same for the new term, where every deadline counts, whether or not it had a date before.
+// The same for the new term, where a deadline counts whether or not it had a date before. But
+// newcomers alone can't start the work before the term does.
 spec fn is_new_prior(course: Course, previous: Term, term: Term, shift: Shift, day: Day) -> Bool {
-  if any other: Deadline { leads(course, previous, term, other, shift) } {
+  if any other: Deadline {
+    leads(course, previous, term, other, shift)
+      and (previous.dates.has(other.name) or other.due > term.calendar.term.first)
+  } {
     (any other: Deadline {
       leads(course, previous, term, other, shift) and other.due == day
     })

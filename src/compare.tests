@@ -75,6 +75,22 @@ test "a deadline that isn't compared starts another's work, in the new term alon
     }
 }
 
+test "a deadline that isn't compared doesn't count on the term's first day" {
+  course = course_of([`{{deadline a = orientation}} {{deadline b = Friday of week 2}}`])
+  term = term_of(course, "{spring_text}\nperiod orientation: 2027-01-11")
+  expect working_time(course, term_of(course, previous_text), term).shorter
+    == ["b: 8 working days after Jan 11, down from 9"]
+}
+
+test "before the term, a deadline that isn't compared counts if it follows one that is" {
+  course = course_of([
+    `{{deadline a = 7 days before term}} {{deadline b = orientation}} {{deadline c = meeting 2}}`,
+  ])
+  term = term_of(course, "{previous_text}\nperiod orientation: 2027-01-07")
+  expect working_time(course, term_of(course, previous_text), term).shorter
+    == ["c: 4 working days after b (Jan 7), down from 7"]
+}
+
 test "a deadline whose name the previous calendar has is compared with that date" {
   course = course_of([`{{deadline exam = meeting 2}}`])
   previous = term_of(course, "{previous_text}\nperiod exam: 2027-01-15")

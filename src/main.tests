@@ -250,6 +250,34 @@ test "a deadline with no old date takes no time from one on its own day" with sc
   })
 }
 
+test "a deadline with no old date can't start work before the term does" with scenarios {
+  scenarios.run(main, autostart: false, () => {
+    write_file("spring.txt", plain_spring + "closed: 2027-01-18\nperiod orientation: 2027-01-04")
+    write_file("fall.txt", "term: 2026-08-31 to 2026-12-11\nmeets: Tuesday, Thursday\n")
+    write_file(
+      "in/a.md",
+      `Essay: {{deadline essay = Friday of week 2}}` + "\n" + `{{deadline survey = orientation}}`,
+    )
+    expected = """
+      Schedule:
+        Monday, January 4   survey due  a.md:2
+        Friday, January 22  essay due   a.md:1
+
+      Pile-ups: none
+
+      Changes of order: none
+
+      Less working time:
+        essay: 8 working days after Jan 11, down from 9
+
+      Not compared, as the previous calendar lacks a date:
+        survey
+
+      """
+    expect run_command("in -c spring.txt -p fall.txt") == CommandResult { stdout: expected }
+  })
+}
+
 fn with_quiz(scene: fn()) {
   scenarios.run(
     main,

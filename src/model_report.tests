@@ -78,13 +78,13 @@ fn start_of(now: Model, was: Model, due: Due) -> Start? {
   all = deadlines(now, was)
   came_before = all.filter(other => other.was < due.was).map(other => other.was).max()
 
-  // One with no old date counts only on an earlier day, and is the last to be named in a tie.
+  dated = all.filter(other => other.now < due.now or (other.now == due.now and other.was < due.was))
+  otherwise = dated.map(other => other.now).max() else now.semester.term.first
+
+  // One with no old date counts only on an earlier day, and after work would otherwise start.
   undated = deadlines(now, now)
-    .filter(other => was.date(other.event) is none and other.now < due.now)
-    .map(other => Due { ..other, was: Int.min_value() })
-  comes_before = (all + undated)
-    .filter(other => other.now < due.now or (other.now == due.now and other.was < due.was))
-    .max_by(other => (other.now, other.was, other.position))
+    .filter(other => was.date(other.event) is none and otherwise < other.now < due.now)
+  comes_before = (dated + undated).max_by(other => (other.now, other.was, other.position))
   Start {
     was: came_before else was.semester.term.first,
     now: comes_before?.now else now.semester.term.first,
