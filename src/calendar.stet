@@ -73,6 +73,15 @@ pub fn Calendar.is_a(self, kind: Kind, day: Int) -> Bool {
   }
 }
 
+pub fn Calendar.meetings(self) -> List<Day> {
+  var found = List<Day>()
+  for day in @term.first..@term.last + 1 {
+    if @is_a(:meeting, day) { found.push(day) }
+  }
+
+  found
+}
+
 // No day of this kind is outside these days, so a search can stop at their ends.
 pub fn Calendar.horizon(self, kind: Kind) -> Span {
   claim every day: Day { not @is_a(kind, day) or result.first <= day <= result.last }

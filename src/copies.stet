@@ -1,6 +1,7 @@
 // From the files in the handouts' folder to the files that are written.
+import ./course { Course }
 import ./files { File }
-import ./fill { is_filled }
+import ./fill { is_dated }
 import ./handout { Handout }
 import ./remark { Place, Remark }
 import ./term { Term }
@@ -51,13 +52,18 @@ pub fn dated_copies(originals: [File], filled: Map<Text, Text>) -> List<File> {
 }
 
 // Each original has one copy, in which only the marks have changed, to their dates in this term.
-pub spec fn are_dated_copies(term: Term, originals: [File], copies: [File]) -> Bool {
+pub spec fn are_dated_copies(
+  course: Course,
+  term: Term,
+  originals: [File],
+  copies: [File],
+) -> Bool {
   copies.size == originals.size and every at, original in originals {
     copies[at].name == original.name
       and copies[at].mode == original.mode
       and copies[at].folders == original.folders
       and if original.text() is some(text) {
-        is_filled(term, handout.parse(original.name, text).pieces, copies[at].contents)
+        is_dated(course, term, handout.parse(original.name, text), copies[at].contents)
       } else {
         copies[at].contents == original.contents
       }

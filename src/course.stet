@@ -1,8 +1,9 @@
 // All of a course's handouts, which share one set of names.
 import ./handout { Handout, Mark, Piece }
+import ./plan { Plan }
 import ./remark { Remark }
 
-pub data Course { handouts: List<Handout>, definitions: Map<Text, Mark> }
+pub data Course { handouts: List<Handout>, definitions: Map<Text, Mark>, plan: Plan? }
 
 pub fn Course.new(take handouts: List<Handout>) -> Course {
   claim if succeeds { identical(result.handouts, old handouts) }
@@ -37,7 +38,7 @@ pub fn Course.new(take handouts: List<Handout>) -> Course {
   }
 
   remark.stop_if_any(mistakes)
-  Course { handouts, definitions }
+  Course { plan: plan.find(handouts), handouts, definitions }
 }
 
 spec fn are_defined(pieces: [Piece], definitions: Map<Text, Mark>) -> Bool {
@@ -48,4 +49,8 @@ spec fn are_defined(pieces: [Piece], definitions: Map<Text, Mark>) -> Bool {
 
 pub fn Course.definition(self, name: Str) -> read Mark {
   @definitions.get(name) else panic("only an event's name is looked up")
+}
+
+pub fn Course.plan_in(self, file: Str) -> read Plan? {
+  if @plan?.place.file == file { @plan } else { none }
 }

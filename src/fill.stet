@@ -1,7 +1,8 @@
 // Puts a term's dates in place of the marks.
 import ./course { Course }
 import ./days { Span }
-import ./handout { Mark, Piece }
+import ./handout { Handout, Mark, Piece }
+import ./layout
 import ./remark { Mistakes, Remark }
 import ./term { Term, Unresolved }
 import ./timing { Timing }
@@ -11,7 +12,7 @@ import ./wording
 pub fn fill_handouts(course: Course, term: Term) -> Map<Text, Text> {
   claim if succeeds and course.handouts.all_distinct(each => each.name) {
     every each in course.handouts {
-      result.get(each.name) is some(text) and is_filled(term, each.pieces, text.bytes)
+      result.get(each.name) is some(text) and is_dated(course, term, each, text.bytes)
     }
   }
 
@@ -31,15 +32,30 @@ pub fn fill_handouts(course: Course, term: Term) -> Map<Text, Text> {
   for at, each in course.handouts {
     invariant if mistakes.is_empty() and course.handouts.all_distinct(other => other.name) {
       every done in course.handouts[..at] {
-        filled.get(done.name) is some(text) and is_filled(term, done.pieces, text.bytes)
+        filled.get(done.name) is some(text) and is_dated(course, term, done, text.bytes)
       }
     }
 
-    filled[each.name] = fill_pieces(course, term, each.pieces, edit mistakes)
+    filled[each.name] = fill_handout(course, term, each, edit mistakes)
   }
 
   remark.stop_if_any(mistakes)
   filled
+}
+
+fn fill_handout(course: Course, term: Term, handout: Handout, edit mistakes: List<Remark>) -> Text {
+  claim (old mistakes).is_prefix_of(mistakes)
+  claim if mistakes.is_empty() { is_dated(course, term, handout, result.bytes) }
+
+  plan = course.plan_in(handout.name)
+    else return fill_pieces(course, term, handout.pieces, edit mistakes)
+
+  // Each mark is tried once first, however many times its row is written.
+  marks = handout.pieces.filter(piece => piece is :mark(_))
+  _ = fill_pieces(course, term, marks, edit mistakes)
+  if not mistakes.is_empty() { return "" }
+
+  fill_pieces(course, term, layout.lay_out(plan, term), edit mistakes)
 }
 
 fn fill_pieces(course: Course, term: Term, pieces: [Piece], edit mistakes: List<Remark>) -> Text {
@@ -56,6 +72,7 @@ fn fill_pieces(course: Course, term: Term, pieces: [Piece], edit mistakes: List<
         text.add(prose)
         spec parts += [prose]
       }
+      :plan_mark(_, _) => panic("a plan is laid out before it's filled in")
       :unreadable(mistake) => mistakes.push(mistake)
       :mark(mark) => {
         {
@@ -113,8 +130,17 @@ fn date_of_mark(term: Term, mark: Mark) -> Span {
 
 fn title_of(term: Term, mark: Mark) -> Text? { term.titles.get(try mark.event()) }
 
+// The text is the handout, with its plan laid out if it has one, and its marks filled in.
+pub spec fn is_dated(course: Course, term: Term, handout: Handout, text: [u8]) -> Bool {
+  if course.plan is some(plan) and plan.place.file == handout.name {
+    is_filled(term, layout.lay_out(plan, term), text)
+  } else {
+    is_filled(term, handout.pieces, text)
+  }
+}
+
 // The text is what each piece shows, in order, and nothing else.
-pub spec fn is_filled(term: Term, pieces: [Piece], text: [u8]) -> Bool {
+spec fn is_filled(term: Term, pieces: [Piece], text: [u8]) -> Bool {
   any parts: List<Text> { is_made_of(term, pieces, parts, text) }
 }
 
@@ -125,7 +151,7 @@ spec fn is_made_of(term: Term, pieces: [Piece], parts: [Text], text: [u8]) -> Bo
       match piece {
         :prose(prose) => parts[at] == prose
         :mark(mark) => shows(term, mark, parts[at])
-        :unreadable(_) => false
+        :plan_mark(_, _) | :unreadable(_) => false
       }
     }
 }

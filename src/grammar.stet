@@ -5,6 +5,7 @@ import unicode
 import ./calendar { Kind }
 import ./days
 import ./phrase { Count, Phrase, Route, Step, term_name }
+import ./plan_mark
 
 // The failure of every parser in this program. Its caller knows the file and the line.
 pub data Unreadable { message: Text }
@@ -43,6 +44,7 @@ pub fn parse_name(text: Str) -> Text {
       or name.has(',')
       or name.has('=')
       or name.words().has("to")
+      or plan_mark.is_reserved(name)
       or parse_phrase(name) != Phrase.of_name(name) {
     fail Unreadable { message: "\"{name}\" can't be a name, as it means something else in a mark" }
   }

@@ -4,6 +4,7 @@
 import unicode
 import ./grammar { Unreadable }
 import ./phrase { Phrase }
+import ./plan_mark { PlanMark }
 import ./remark { Place, Remark }
 import ./timing { Direction, Timing }
 import ./wording { Style }
@@ -14,7 +15,7 @@ pub data Handout {
   sources: ProofOnly<List<Text>>,  // the part of the original that each piece was read from
 }
 
-pub type Piece = prose(Text) | mark(Mark) | unreadable(Remark)
+pub type Piece = prose(Text) | mark(Mark) | plan_mark(PlanMark, Place) | unreadable(Remark)
 
 pub data Mark {
   place: Place,
@@ -70,7 +71,7 @@ pub fn parse(name: Str, text: Str) -> Handout {
     pieces.push(:prose(prose))
     place = Place { file: name, line }
     if opened.cut('{').0.cut_text(`}}`) is (inside, some(_)) and not inside.has('}') {
-      pieces.push(Piece.mark(parse_mark(inside, place)) catch e {
+      pieces.push(parse_piece(inside, place) catch e {
         :unreadable(Remark { place, message: e.message })
       })
 
@@ -137,7 +138,7 @@ spec fn is_read_from(piece: Piece, source: [u8]) -> Bool {
         and ends_in_odd_backslashes(source[..size - 2])
         and prose.bytes == source[..size - 3] + `{{`.bytes
         and lacks_pair(source[..size - 2], '{'))
-    :mark(_) => size >= 4
+    :mark(_) | :plan_mark(_, _) => size >= 4
       and source[..2] == `{{`.bytes
       and source[size - 2..] == `}}`.bytes
       and not source[2..size - 2].has('{')
@@ -150,8 +151,13 @@ spec fn lacks_pair(text: [u8], brace: u8) -> Bool {
   every at in 0..text.size - 1 { text[at] != brace or text[at + 1] != brace }
 }
 
-fn parse_mark(inside: Str, place: Place) -> Mark {
+fn parse_piece(inside: Str, place: Place) -> Piece {
   (head, clauses) = inside.cut(',')
+  if plan_mark.parse(head, clauses) is some(mark) { return :plan_mark(mark, place) }
+  :mark(parse_mark(head, clauses, place))
+}
+
+fn parse_mark(head: Str, clauses: Str?, place: Place) -> Mark {
   var mark = parse_head(head, place)
   if clauses is some(text) {
     for clause in text.split(',') { mark.add_clause(grammar.words_of(clause)) }

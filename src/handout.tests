@@ -31,7 +31,7 @@ expect parse("a", `m = \{{1}, {2}};`).pieces == [:prose(`m = {{`), :prose(`1}, {
 fn outline(text: Str) -> Text {
   parts = parse("a", text).pieces.map(piece => match piece {
     :prose(prose) => "{prose}"
-    :mark(_) => "X"
+    :mark(_) | :plan_mark(_, _) => "X"
     :unreadable(_) => "?"
   })
 

@@ -2,6 +2,7 @@ import ./calendar { Calendar }
 import ./calendar_file
 import ./course { Course }
 import ./days { Day, Span }
+import ./fill
 import ./handout
 import ./term { Term }
 
@@ -37,6 +38,23 @@ pub fn course_of(texts: [Text]) -> Course {
 
 pub fn term_of(course: Course, calendar_text: Str) -> Term {
   Term.new(course, calendar_file.parse("cal", calendar_text))
+}
+
+// Five meetings, on January 11, 13, 20, 25 and 27.
+pub const short_term = """
+  term: 2027-01-11 to 2027-01-27
+  meets: Monday, Wednesday
+  closed: 2027-01-18 "MLK Day"
+  """
+
+// What the handouts become, or else the mistakes that stop the run.
+pub fn outcome_of(texts: [Text], calendar_text: Str = short_term) -> List<Text> {
+  {
+    course = course_of(texts)
+    fill.fill_handouts(course, term_of(course, calendar_text)).values()
+  } catch e {
+    e.remarks.map(each => "{each}")
+  }
 }
 
 // What to write in a handout to get this prose, or none if README.md says that it can't be written.

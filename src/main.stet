@@ -10,6 +10,7 @@ import ./remark { Mistakes }
 import ./report { Report, schedule_lines }
 import ./review
 import ./term { Term }
+import ./wording
 
 // Moves the marked dates in a folder of handouts onto a term's calendar.
 data Options {
@@ -63,10 +64,10 @@ fn run(options: Options) -> Report {
   // What's written is the folder that was read, dated by the new calendar and not the previous one.
   claim before files.write_folder(_, dated) {
     any files.read_folder(folder) returned originals {
-      any read_term(_, calendar) returned term {
+      any read_term(marked, calendar) returned term {
         folder == options.handouts.path()
           and calendar == options.calendar.path()
-          and are_dated_copies(term, originals, dated)
+          and are_dated_copies(marked, term, originals, dated)
       }
     }
   }
@@ -86,6 +87,7 @@ fn run(options: Options) -> Report {
   rule = review.PileRule { size: options.pile_up, days: options.pile_up_days }
   var report = Report {}
   report.add("Schedule", schedule_lines(course, term))
+  report.add_if_any("Spare meetings", term.spare.map(day => wording.day_text(day)))
   report.add("Pile-ups", review.pile_ups(course, term, rule))
   if options.previous is some(file) {
     previous = read_term(course, file.path())

@@ -16,6 +16,7 @@ pub data Term {
   titles: Map<Text, Text>,
   days_off: DaysOff,
   dates: Dates,
+  spare: List<Day>,         // the meetings that the plan has no lesson for
   conflicts: List<Remark>,  // circles, and events with a name that the calendar has taken
 }
 
@@ -62,6 +63,7 @@ pub fn Term.new(course: Course, source: CalendarFile) -> Term {
     titles: source.titles,
     days_off: source.days_off,
     dates,
+    spare: if course.plan is none { [] } else { source.calendar.meetings() },
     conflicts,
   }
 }

@@ -1,0 +1,25 @@
+import ./helpers { outcome_of, short_term }
+
+test "a spare row is repeated for each meeting, and the text around the plan is kept" {
+  expect outcome_of([`<{{spare row}}{{this number}}. {{this day, short}};{{end plan}}>`])
+    == ["<1. Jan 11;2. Jan 13;3. Jan 20;4. Jan 25;5. Jan 27;>"]
+}
+
+test "a row is for a day that the class really meets, in any date style" {
+  calendar = "{short_term}\nno class: 2027-01-12 to 2027-01-25\nextra class: 2027-01-26"
+  expect outcome_of([`{{Spare  Row}}{{this day}}={{This day, ISO}};{{end the plan}}`], calendar)
+    == [
+      "Monday, January 11=2027-01-11;Tuesday, January 26=2027-01-26;Wednesday, January 27=2027-01-27;",
+    ]
+}
+
+test "ordinary marks and escapes work in a row" {
+  expect outcome_of([`{{x = meeting 2, hidden}}{{spare row}}\{{ {{x, short}}{{end plan}}`])
+    == [`{{ Jan 13`.repeat(5)]
+}
+
+test "a mistake in a row is listed once, however many times the row is written" {
+  calendar = each(short_term, "term: 2027-01-11\nmeets: none")
+  expect outcome_of([`{{spare row}}{{meeting 6}}{{end plan}}`], calendar)
+    == ["1:1: this calendar has no such date"]
+}

@@ -1,0 +1,110 @@
+// Finds the class-by-class plan among a course's handouts, and splits it into rows.
+import ./handout { Handout, Piece }
+import ./plan_mark { RowKind }
+import ./remark { Place, Remark }
+
+pub data Plan {
+  place: Place,         // that of its first row mark
+  before: List<Piece>,  // what its handout has before that mark
+  spare: List<Piece>? = none,
+  after: List<Piece>,  // and after its end
+}
+
+// Returns none if the course has no plan.
+pub fn find(handouts: [Handout]) -> Plan? {
+  check_shape(handouts)
+  for each in handouts {
+    if split(each.pieces) is some(plan) { return plan }
+  }
+
+  none
+}
+
+fn split(pieces: [Piece]) -> Plan? {
+  start = try pieces.find_where(piece => is_boundary(piece))
+  end = try pieces.find_last_where(piece => is_boundary(piece))
+  :plan_mark(_, place) = pieces[start] else panic("a boundary is one of the plan's marks")
+  var plan = Plan { place, before: pieces[..start], after: pieces[end + 1..] }
+  for at, piece in pieces {
+    :plan_mark(:row(kind), _) = piece else continue
+    row = first_row(pieces[at + 1..])
+    match kind {
+      :spare => plan.spare = row
+    }
+  }
+
+  plan
+}
+
+fn first_row(pieces: [Piece]) -> List<Piece> {
+  pieces[..pieces.find_where(piece => is_boundary(piece)) else panic("a plan has an end")]
+}
+
+fn is_boundary(piece: Piece) -> Bool { piece is :plan_mark(:row(_) | :end, _) }
+
+// What the marks so far have said of the plan.
+type Shape {
+  first_plan: Place? = none,
+  open_plan: Place? = none,  // the one that's waiting for its end
+  row: RowKind? = none,
+  spare: Place? = none,
+  mistakes: List<Remark> = [],
+}
+
+fn check_shape(handouts: [Handout]) {
+  var shape = Shape {}
+  for each in handouts {
+    for piece in each.pieces { shape.read(piece) }
+
+    if shape.open_plan is some(place) {
+      shape.refuse(place, `this plan has no {{end plan}} in its handout`)
+      shape.close_plan()
+    }
+  }
+
+  remark.stop_if_any(shape.mistakes)
+}
+
+fn Shape.read(edit self, piece: Piece) {
+  match piece {
+    :plan_mark(:row(kind), place) => @start_row(kind, place)
+    :plan_mark(:end, place) => {
+      if @open_plan is none { @refuse(place, "there's no plan here to end") }
+      @close_plan()
+    }
+    :plan_mark(:field(_), place) => if @row is none {
+      @refuse(place, "this mark only works in a row of the plan")
+    }
+    :mark(mark) => if mark.defines is some(name) and @row is some(:spare) {
+      @refuse(mark.place, "\"{name}\" can't be defined in a row that may be left out or repeated")
+    }
+    :prose(_) | :unreadable(_) => {}
+  }
+}
+
+fn Shape.start_row(edit self, kind: RowKind, place: Place) {
+  if @open_plan is none {
+    @open_plan = place
+    only_once(edit @first_plan, place, "plan", edit @mistakes)
+  }
+
+  @row = kind
+  match kind {
+    :spare => only_once(edit @spare, place, "spare row", edit @mistakes)
+  }
+}
+
+fn Shape.close_plan(edit self) {
+  @open_plan = none
+  @row = none
+}
+
+fn Shape.refuse(edit self, place: Place, message: Str) { @mistakes.push(Remark { place, message }) }
+
+fn only_once(edit first: Place?, place: Place, what: Str, edit mistakes: List<Remark>) {
+  if first is some(earlier) {
+    mistakes.push(Remark { place, message: "this is a second {what}. The first is at {earlier}" })
+  } else {
+    first = place
+  }
+}

@@ -1,0 +1,32 @@
+import ./helpers { outcome_of }
+
+test "a course has one plan, with one spare row" {
+  plan = `{{spare row}}{{end plan}}`
+  second = "this is a second"
+  expect outcome_of([plan, plan])
+    == ["2:1: {second} plan. The first is at 1:1", "2:1: {second} spare row. The first is at 1:1"]
+  expect outcome_of([plan + "\n" + plan])
+    == ["1:2: {second} plan. The first is at 1:1", "1:2: {second} spare row. The first is at 1:1"]
+  expect outcome_of([`{{spare row}}` + "\n" + plan])
+    == ["1:2: {second} spare row. The first is at 1:1"]
+}
+
+test "a plan ends once, in its own handout" {
+  expect outcome_of([`{{spare row}}`, `{{end plan}}`])
+    == [`1:1: this plan has no {{end plan}} in its handout`, "2:1: there's no plan here to end"]
+  expect outcome_of([`{{spare row}}{{end plan}}{{end plan}}`])
+    == ["1:1: there's no plan here to end"]
+}
+
+test "a \"this\" mark is a mistake outside a row" {
+  mark = each(`{{this day}}`, `{{this number}}`)
+  plan = `{{spare row}}{{end plan}}`
+  expect outcome_of([each(copy mark, mark + plan, plan + mark)])
+    == ["1:1: this mark only works in a row of the plan"]
+}
+
+test "no event is defined in a row that may be left out or repeated" {
+  row = `{{spare row}}`
+  expect outcome_of([row + `{{quiz = meeting 1}}{{end plan}}`])
+    == [`1:1: "quiz" can't be defined in a row that may be left out or repeated`]
+}

@@ -1,0 +1,17 @@
+import ./helpers { outcome_of, short_term }
+
+test "only \"this day\" takes a clause, and only a date style" {
+  mark = each("spare row, optional", "end plan,", "this number, short")
+  expect outcome_of([`{{` + mark + `}}`]) == ["1:1: this mark can't have a clause"]
+
+  clause = each("title", "hidden", "later if closed", "short, long")
+  expect outcome_of([`{{this day, ` + clause + `}}`])
+    == ["1:1: \"{clause}\" isn't a date style, such as \"short\""]
+}
+
+test "the plan's marks can't be names, in a handout or the calendar" {
+  name = each("spare row", "end plan", "this day", "this number")
+  message = "\"{name}\" can't be a name, as it means something else in a mark"
+  expect outcome_of([`{{The ` + name + ` = meeting 1}}`]) == ["1:1: {message}"]
+  expect outcome_of([], "{short_term}\nperiod {name}: 2027-01-12") == ["cal:4: {message}"]
+}
