@@ -26,7 +26,7 @@ pub fn Course.new(take handouts: List<Handout>) -> Course {
       }
 
       if piece is :unreadable(mistake) { mistakes.push(mistake) }
-      :mark(mark) = piece else continue
+      mark = piece.date_mark() else continue
       name = mark.defines else continue
       if definitions.get(name) is some(first) {
         message = "\"{name}\" is already defined at {first.place}"
@@ -43,7 +43,9 @@ pub fn Course.new(take handouts: List<Handout>) -> Course {
 
 spec fn are_defined(pieces: [Piece], definitions: Map<Text, Mark>) -> Bool {
   every piece in pieces {
-    if piece is :mark(mark) and mark.defines is some(name) { definitions.get(name) == mark }
+    if piece.date_mark() is some(mark) and mark.defines is some(name) {
+      definitions.get(name) == mark
+    }
   }
 }
 

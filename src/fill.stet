@@ -51,7 +51,7 @@ fn fill_handout(course: Course, term: Term, handout: Handout, edit mistakes: Lis
     else return fill_pieces(course, term, handout.pieces, edit mistakes)
 
   // Each mark is tried once first, however many times its row is written.
-  marks = handout.pieces.filter(piece => piece is :mark(_))
+  marks = handout.pieces.filter_map(piece => some(Piece.mark(try piece.date_mark())))
   _ = fill_pieces(course, term, marks, edit mistakes)
   if not mistakes.is_empty() { return "" }
 

@@ -17,6 +17,14 @@ pub data Handout {
 
 pub type Piece = prose(Text) | mark(Mark) | plan_mark(PlanMark, Place) | unreadable(Remark)
 
+// An ordinary mark, or the one that holds a lesson to its date.
+pub fn Piece.date_mark(self) -> read Mark? {
+  match self {
+    :mark(mark) | :plan_mark(:row(:lesson(_, :held(mark))), _) => mark
+    else => none
+  }
+}
+
 pub data Mark {
   place: Place,
   defines: Text?,
@@ -153,7 +161,7 @@ spec fn lacks_pair(text: [u8], brace: u8) -> Bool {
 
 fn parse_piece(inside: Str, place: Place) -> Piece {
   (head, clauses) = inside.cut(',')
-  if plan_mark.parse(head, clauses) is some(mark) { return :plan_mark(mark, place) }
+  if plan_mark.parse(head, clauses, place) is some(mark) { return :plan_mark(mark, place) }
   :mark(parse_mark(head, clauses, place))
 }
 

@@ -17,11 +17,16 @@ pub fn lay_out(plan: Plan, term: Term) -> List<Piece> {
 fn dated_rows(plan: Plan, term: Term) -> List<Row> {
   var rows = List<Row>()
   for at, day in term.calendar.meetings() {
-    pieces = plan.spare else panic("a meeting with no row stops the run")
-    rows.push(Row { day, number: at + 1, pieces })
+    rows.push(Row { day, number: at + 1, pieces: meeting_row(plan, term, day) })
   }
 
   rows
+}
+
+fn meeting_row(plan: Plan, term: Term, day: Day) -> List<Piece> {
+  name = term.placement.lessons.get(day)
+    else return plan.spare else panic("a meeting with no row stops the run")
+  (plan.lessons.get(name) else panic("only the plan's lessons are placed")).row
 }
 
 fn with_fields(row: Row) -> List<Piece> {

@@ -3,7 +3,7 @@ import server/scenarios {
   CommandResult, check_concurrent, main_host, read_file, read_file_bytes, run_command, write_file,
 }
 import ./draw
-import ./helpers { escaped, spring_text }
+import ./helpers { escaped, short_term, spring_text }
 import ./model_report
 
 const proposal = `Due {{deadline proposal = Monday of week 2, later if closed}}.`
@@ -450,6 +450,30 @@ test "points out a weekday outside the term, and work that's due too soon" with 
 
       """
     expect run_command("in -c spring.txt") == CommandResult { stdout: expected }
+  })
+}
+
+fn with_plan(rows: [Text], scene: fn()) {
+  scenarios.run(main, autostart: false, () => {
+    write_file("spring.txt", short_term)
+    write_file("in/plan.md", rows.join("\n"))
+    scene()
+  })
+}
+
+test "a lesson that's held to a holiday is a mistake" with scenarios {
+  rows: List<Text> = [
+    `{{spare row}}{{this day}}: Studio`,
+    `{{lesson: guest = Monday of week 2}}{{this day}}: Guest`,
+    `{{end plan}}`,
+  ]
+  with_plan(rows, () => {
+    expect run_command("in -c spring.txt -o out") == CommandResult {
+      exit_code: 1,
+      stderr: "plan.md:2: \"guest\" is held to Monday, January 18, which isn't a meeting\n",
+    }
+
+    expect read_file("out/plan.md") is none
   })
 }
 

@@ -1,14 +1,17 @@
 // Finds the class-by-class plan among a course's handouts, and splits it into rows.
 import ./handout { Handout, Piece }
-import ./plan_mark { RowKind }
+import ./plan_mark { Pace, RowKind }
 import ./remark { Place, Remark }
 
 pub data Plan {
-  place: Place,         // that of its first row mark
-  before: List<Piece>,  // what its handout has before that mark
+  place: Place,                        // that of its first row mark
+  before: List<Piece>,                 // what its handout has before that mark
+  after: List<Piece>,                  // and after its end
+  lessons: Map<Text, Lesson> = Map(),  // by name, in the order written
   spare: List<Piece>? = none,
-  after: List<Piece>,  // and after its end
 }
+
+pub data Lesson { place: Place, pace: Pace, row: List<Piece> }
 
 // Returns none if the course has no plan.
 pub fn find(handouts: [Handout]) -> Plan? {
@@ -26,9 +29,10 @@ fn split(pieces: [Piece]) -> Plan? {
   :plan_mark(_, place) = pieces[start] else panic("a boundary is one of the plan's marks")
   var plan = Plan { place, before: pieces[..start], after: pieces[end + 1..] }
   for at, piece in pieces {
-    :plan_mark(:row(kind), _) = piece else continue
+    :plan_mark(:row(kind), row_place) = piece else continue
     row = first_row(pieces[at + 1..])
     match kind {
+      :lesson(name, pace) => plan.lessons[name] = Lesson { place: row_place, pace, row }
       :spare => plan.spare = row
     }
   }
@@ -90,6 +94,7 @@ fn Shape.start_row(edit self, kind: RowKind, place: Place) {
 
   @row = kind
   match kind {
+    :lesson(_, _) => {}
     :spare => only_once(edit @spare, place, "spare row", edit @mistakes)
   }
 }

@@ -1,16 +1,24 @@
 // Reads the marks that lay out the class-by-class plan.
 import ./grammar { Unreadable }
+import ./handout { Mark }
+import ./remark { Place }
+import ./timing { Timing }
 import ./wording { Style }
 
 pub type PlanMark = row(RowKind) | end | field(Field)
 
-pub type RowKind = | spare
+pub type RowKind = lesson(Text, Pace) | spare
+
+// How a lesson gets its date. A held one's mark defines it as any event's does, and shows nothing.
+pub type Pace = | held(Mark)
 
 // What a mark that begins with "this" says about its row.
 pub type Field = day(Style) | number
 
 // Returns none if this is an ordinary mark. `clauses` is all that follows its first comma.
-pub fn parse(head: Str, clauses: Str?) -> PlanMark? {
+pub fn parse(head: Str, clauses: Str?, place: Place) -> PlanMark? {
+  if after_lesson_label(head) is some(text) { return :row(parse_lesson(text, clauses, place)) }
+
   mark = try fixed_mark(grammar.words_of(head).join(" "))
   clause = grammar.words_of(clauses else return mark).join(" ")
   if mark is not :field(:day(_)) { fail Unreadable { message: "this mark can't have a clause" } }
@@ -21,7 +29,25 @@ pub fn parse(head: Str, clauses: Str?) -> PlanMark? {
 }
 
 // Whether a mark that held just this name would be read as one of the plan's.
-pub fn is_reserved(name: Str) -> Bool { fixed_mark(name) is not none }
+pub fn is_reserved(name: Str) -> Bool {
+  fixed_mark(name) is not none or after_lesson_label(name) is not none
+}
+
+fn after_lesson_label(text: Str) -> Str? {
+  (label, some(rest)) = text.cut(':') else return none
+  if grammar.words_of(label) is ["lesson"] { rest } else { none }
+}
+
+fn parse_lesson(text: Str, clauses: Str?, place: Place) -> RowKind {
+  (label, date) = text.cut('=')
+  name = grammar.parse_name(label)
+  if clauses is not none {
+    fail Unreadable { message: "a lesson that's held to a date can't have a clause" }
+  }
+
+  timing = Timing { phrase: grammar.parse_phrase(date else "") }
+  :lesson(name, :held(Mark { place, defines: name, timing, display: :hidden }))
+}
 
 table fixed_mark(words: Str) -> PlanMark? {
   "spare row"   => :row(:spare)

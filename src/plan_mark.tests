@@ -13,5 +13,22 @@ test "the plan's marks can't be names, in a handout or the calendar" {
   name = each("spare row", "end plan", "this day", "this number")
   message = "\"{name}\" can't be a name, as it means something else in a mark"
   expect outcome_of([`{{The ` + name + ` = meeting 1}}`]) == ["1:1: {message}"]
+  expect outcome_of([`{{lesson: ` + name + ` = meeting 1}}`]) == ["1:1: {message}"]
   expect outcome_of([], "{short_term}\nperiod {name}: 2027-01-12") == ["cal:4: {message}"]
+}
+
+test "a name can't begin as a lesson's mark does" {
+  expect outcome_of([`{{deadline lesson: notes = meeting 1}}`])
+    == [`1:1: "lesson: notes" can't be a name, as it means something else in a mark`]
+}
+
+test "a held lesson takes no clause" {
+  clause = each("optional", "later if closed", "short", "")
+  expect outcome_of([`{{lesson: guest = meeting 1, ` + clause + `}}`])
+    == ["1:1: a lesson that's held to a date can't have a clause"]
+}
+
+test "without its colon, \"lesson\" is a word like any other" {
+  expect outcome_of([`{{lesson = meeting 1, short}} {{lesson 2: color = day after lesson, short}}`])
+    == ["Jan 11 Jan 12"]
 }

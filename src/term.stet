@@ -5,6 +5,7 @@ import ./course { Course }
 import ./days { Day, Span }
 import ./dependencies { Circle, Events }
 import ./phrase { Phrase }
+import ./placement { Placement }
 import ./remark { Remark }
 import ./schedule
 import ./timing { Dates, Timing }
@@ -16,8 +17,9 @@ pub data Term {
   titles: Map<Text, Text>,
   days_off: DaysOff,
   dates: Dates,
-  spare: List<Day>,         // the meetings that the plan has no lesson for
-  conflicts: List<Remark>,  // circles, and events with a name that the calendar has taken
+  placement: Placement,  // empty if there's no plan, or its lessons don't fit
+  // circles, names that the calendar has taken, and a plan that doesn't fit
+  conflicts: List<Remark>,
 }
 
 // This can't fail, because the previous term is worth comparing with even if it lacks some dates.
@@ -57,13 +59,23 @@ pub fn Term.new(course: Course, source: CalendarFile) -> Term {
   events = events_of(course, source.periods)
   conflicts.append(schedule.circles(events).map(circle => circle_remark(course, circle)))
   dates = schedule.resolve(source.calendar, source.periods, events)
+  var placed = Placement {}
+  if course.plan is some(plan) {
+    {
+      placed = placement.place(plan, source.calendar, dates)
+      if placed.lack_of_rows(plan) is some(mistake) { conflicts.push(mistake) }
+    } catch misfit {
+      conflicts.append(misfit.remarks)
+    }
+  }
+
   Term {
     calendar: source.calendar,
     periods: source.periods.values(),
     titles: source.titles,
     days_off: source.days_off,
     dates,
-    spare: if course.plan is none { [] } else { source.calendar.meetings() },
+    placement: placed,
     conflicts,
   }
 }

@@ -1,0 +1,52 @@
+// Gives the plan's lessons their meetings.
+import ./calendar { Calendar }
+import ./days { Day }
+import ./plan { Plan }
+import ./remark { Remark }
+import ./timing { Dates }
+import ./wording
+
+pub data Placement {
+  lessons: Map<Day, Text> = Map(),
+  spare: List<Day> = [],  // the meetings that are left over
+}
+
+// Fails if the lessons don't fit. `dates` has those of the held lessons.
+pub fn place(plan: Plan, calendar: Calendar, dates: Dates) -> Placement {
+  lessons = place_held(plan, calendar, dates)
+  Placement { spare: calendar.meetings().filter(day => not lessons.has(day)), lessons }
+}
+
+fn place_held(plan: Plan, calendar: Calendar, dates: Dates) -> Map<Day, Text> {
+  var held = Map<Day, Text>(), mistakes = List<Remark>()
+  for name, lesson in plan.lessons {
+    message = match dates.get(name) {
+      none => "the plan can't be laid out, as \"{name}\" has no date"
+      some(date) if not date.is_one_day() or not calendar.is_a(:meeting, date.first) =>
+        "\"{name}\" is held to {wording.span_text(date)}, which isn't a meeting"
+      some(date) if held.get(date.first) is some(other) =>
+        "\"{name}\" and \"{other}\" are both held to {wording.span_text(date)}"
+      some(date) => {
+        held[date.first] = name
+        continue
+      }
+    }
+
+    mistakes.push(Remark { place: lesson.place, message })
+  }
+
+  remark.stop_if_any(mistakes)
+  held
+}
+
+// The mistake, if there are meetings that the plan has no row for.
+pub fn Placement.lack_of_rows(self, plan: Plan) -> Remark? {
+  if @spare.is_empty() or plan.spare is not none { return none }
+
+  count = @spare.size.with_noun("meeting is", "meetings are")
+  dates = @spare.map(day => wording.day_text(day, :short)).join(", ")
+  Remark {
+    place: plan.place,
+    message: "{count} left over ({dates}). " + `Add a lesson for each, or a {{spare row}}`,
+  }
+}

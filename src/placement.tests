@@ -1,0 +1,51 @@
+import ./helpers { outcome_of }
+
+// A plan with a line for each row mark, whose row is the first word after any colon and its date.
+fn plan_of(marks: [Str]) -> Text {
+  rows = marks.map(mark => {
+    label = mark.trim_prefix("lesson:").words().first() else panic("a mark has a word")
+    `{{` + mark + `}}` + label.trim_suffix(",") + ` {{this day, short}}` + "\n"
+  })
+
+  rows.join("") + `{{end plan}}`
+}
+
+// The rows as they're written, or else the mistakes.
+fn rows_of(marks: [Str]) -> List<Text> {
+  outcome_of([plan_of(marks)]).flat_map(text => text.lines().map(line => "{line}"))
+}
+
+test "held lessons are written in order of date, with spare rows between" {
+  expect rows_of(["lesson: b = last meeting", "spare row", "lesson: a = 2 meetings before b"])
+    == ["spare Jan 11", "spare Jan 13", "a Jan 20", "spare Jan 25", "b Jan 27"]
+}
+
+test "a lesson is held to one meeting, which has no other" {
+  expect rows_of([
+    "spare row",
+    "lesson: a = Monday of week 2",
+    "lesson: b = meeting 1 to meeting 2",
+    "lesson: c = meeting 3",
+    "lesson: d = Wednesday of week 2",
+    "lesson: e = meeting 6",
+  ])
+    == [
+      `1:2: "a" is held to Monday, January 18, which isn't a meeting`,
+      `1:3: "b" is held to January 11–13, which isn't a meeting`,
+      `1:5: "d" and "c" are both held to Wednesday, January 20`,
+      `1:6: the plan can't be laid out, as "e" has no date`,
+      `1:6: this calendar has no such date`,
+    ]
+}
+
+test "with no spare row, a meeting that's left over is a mistake" {
+  expect rows_of(["lesson: a = meeting 2", "lesson: b = meeting 3", "lesson: c = meeting 5"])
+    == [`1:1: 2 meetings are left over (Jan 11, Jan 25). Add a lesson for each, or a {{spare row}}`]
+}
+
+test "a lesson is an event, in any handout, and its row can define others" {
+  plan = `{{lesson: The Guest = meeting 3}}{{deadline notes = guest}}{{spare row}}{{end plan}}`
+  expect outcome_of([`{{guest, short}} {{day after notes, short}}`, plan])
+    == ["Jan 20 Jan 21", "Wednesday, January 20"]
+  expect outcome_of([`{{guest = meeting 1}}`, plan]) == [`2:1: "guest" is already defined at 1:1`]
+}
