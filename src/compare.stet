@@ -210,11 +210,7 @@ fn own_work_start(course: Course, previous: Term, shift: Shift) -> Phrase? {
 
   anchor = mark.timing.phrase.start.anchor
   date = try previous.dates.get(anchor)
-  if course.definitions.has(anchor) and date.last < shift.was {
-    Phrase.of_name(anchor)
-  } else {
-    none
-  }
+  if course.events.has(anchor) and date.last < shift.was { Phrase.of_name(anchor) } else { none }
 }
 
 // The deadline that came before this one in the previous term.
@@ -253,7 +249,7 @@ spec fn is_measured(
   anchor = mark.timing.phrase.start.anchor
   starts_are_right = if mark.assigned is some(phrase) {
     previous.lookup(phrase)?.last == time.old_start and term.lookup(phrase)?.last == time.new_start
-  } else if course.definitions.has(anchor)
+  } else if course.events.has(anchor)
       and previous.dates.get(anchor) is some(date)
       and date.last < shift.was {
     date.last == time.old_start and term.dates.get(anchor)?.last == time.new_start

@@ -1,9 +1,14 @@
 // All of a course's handouts, which share one set of names.
 import ./handout { Handout, Mark, Piece }
 import ./plan { Plan }
-import ./remark { Remark }
+import ./remark { Place, Remark }
 
-pub data Course { handouts: List<Handout>, definitions: Map<Text, Mark>, plan: Plan? }
+pub data Course {
+  handouts: List<Handout>,
+  events: Map<Text, Place>,      // where each is defined, in the order that they are
+  definitions: Map<Text, Mark>,  // for every event but a flowing lesson, whose mark gives no date
+  plan: Plan?,
+}
 
 pub fn Course.new(take handouts: List<Handout>) -> Course {
   claim if succeeds { identical(result.handouts, old handouts) }
@@ -13,7 +18,7 @@ pub fn Course.new(take handouts: List<Handout>) -> Course {
     every each in result.handouts { are_defined(each.pieces, result.definitions) }
   }
 
-  var definitions = Map<Text, Mark>(), mistakes = List<Remark>()
+  var events = Map<Text, Place>(), definitions = Map<Text, Mark>(), mistakes = List<Remark>()
   for done, each in handouts {
     invariant if mistakes.is_empty() {
       every earlier in handouts[..done] { are_defined(earlier.pieces, definitions) }
@@ -26,19 +31,18 @@ pub fn Course.new(take handouts: List<Handout>) -> Course {
       }
 
       if piece is :unreadable(mistake) { mistakes.push(mistake) }
-      mark = piece.date_mark() else continue
-      name = mark.defines else continue
-      if definitions.get(name) is some(first) {
-        message = "\"{name}\" is already defined at {first.place}"
-        mistakes.push(Remark { place: mark.place, message })
+      (name, place) = piece.definition() else continue
+      if events.get(name) is some(first) {
+        mistakes.push(Remark { place, message: "\"{name}\" is already defined at {first}" })
       } else {
-        definitions[name] = mark
+        events[name] = place
+        if piece.date_mark() is some(mark) { definitions[name] = mark }
       }
     }
   }
 
   remark.stop_if_any(mistakes)
-  Course { plan: plan.find(handouts), handouts, definitions }
+  Course { plan: plan.find(handouts), handouts, events, definitions }
 }
 
 spec fn are_defined(pieces: [Piece], definitions: Map<Text, Mark>) -> Bool {
@@ -50,7 +54,11 @@ spec fn are_defined(pieces: [Piece], definitions: Map<Text, Mark>) -> Bool {
 }
 
 pub fn Course.definition(self, name: Str) -> read Mark {
-  @definitions.get(name) else panic("only an event's name is looked up")
+  @definitions.get(name) else panic("only a flowing lesson has no definition")
+}
+
+pub fn Course.place_of(self, name: Str) -> read Place {
+  @events.get(name) else panic("only an event's name is looked up")
 }
 
 pub fn Course.plan_in(self, file: Str) -> read Plan? {

@@ -92,7 +92,7 @@ fn fill_pieces(course: Course, term: Term, pieces: [Piece], edit mistakes: List<
 
 fn check_names(course: Course, term: Term, mark: Mark) {
   for name in mark.timing.phrase.anchors() + (mark.assigned?.anchors() else []) {
-    if not term.dates.has(name) and not course.definitions.has(name) {
+    if not term.dates.has(name) and not course.events.has(name) {
       fail Unresolved { message: "\"{name}\" isn't a date phrase, and nothing has that name" }
     }
   }

@@ -25,6 +25,15 @@ pub fn Piece.date_mark(self) -> read Mark? {
   }
 }
 
+// The event that this piece defines, and where.
+pub fn Piece.definition(self) -> (Text, Place)? {
+  match self {
+    :mark(mark) => (try mark.defines, mark.place)
+    :plan_mark(:row(:lesson(name, _)), place) => (name, place)
+    else => none
+  }
+}
+
 pub data Mark {
   place: Place,
   defines: Text?,

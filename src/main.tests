@@ -463,8 +463,9 @@ fn with_plan(rows: [Text], scene: fn()) {
 
 test "a lesson that's held to a holiday is a mistake" with scenarios {
   rows: List<Text> = [
-    `{{spare row}}{{this day}}: Studio`,
+    `{{lesson: sketching}}{{this day}}: Sketching`,
     `{{lesson: guest = Monday of week 2}}{{this day}}: Guest`,
+    `{{spare row}}{{this day}}: Studio`,
     `{{end plan}}`,
   ]
   with_plan(rows, () => {

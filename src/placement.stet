@@ -2,7 +2,7 @@
 import ./calendar { Calendar }
 import ./days { Day }
 import ./plan { Plan }
-import ./remark { Remark }
+import ./remark { Mistakes, Remark }
 import ./timing { Dates }
 import ./wording
 
@@ -13,13 +13,23 @@ pub data Placement {
 
 // Fails if the lessons don't fit. `dates` has those of the held lessons.
 pub fn place(plan: Plan, calendar: Calendar, dates: Dates) -> Placement {
-  lessons = place_held(plan, calendar, dates)
-  Placement { spare: calendar.meetings().filter(day => not lessons.has(day)), lessons }
+  var lessons = place_held(plan, calendar, dates)
+  free = calendar.meetings().filter(day => not lessons.has(day))
+  flowing = plan.lessons.keys().filter(name => not plan.is_held(name))
+  if flowing.size > free.size {
+    message = "the term has {flowing.size - free.size} too few meetings for the plan's lessons"
+    fail Mistakes { remarks: [Remark { place: plan.place, message }] }
+  }
+
+  for at, name in flowing { lessons[free[at]] = name }
+  Placement { lessons, spare: free[flowing.size..] }
 }
 
 fn place_held(plan: Plan, calendar: Calendar, dates: Dates) -> Map<Day, Text> {
   var held = Map<Day, Text>(), mistakes = List<Remark>()
   for name, lesson in plan.lessons {
+    if lesson.pace is not :held(_) { continue }
+
     message = match dates.get(name) {
       none => "the plan can't be laid out, as \"{name}\" has no date"
       some(date) if not date.is_one_day() or not calendar.is_a(:meeting, date.first) =>

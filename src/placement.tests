@@ -1,4 +1,4 @@
-import ./helpers { outcome_of }
+import ./helpers { outcome_of, short_term }
 
 // A plan with a line for each row mark, whose row is the first word after any colon and its date.
 fn plan_of(marks: [Str]) -> Text {
@@ -48,4 +48,30 @@ test "a lesson is an event, in any handout, and its row can define others" {
   expect outcome_of([`{{guest, short}} {{day after notes, short}}`, plan])
     == ["Jan 20 Jan 21", "Wednesday, January 20"]
   expect outcome_of([`{{guest = meeting 1}}`, plan]) == [`2:1: "guest" is already defined at 1:1`]
+}
+
+test "flowing lessons take the earliest meetings that aren't held, in the order written" {
+  expect rows_of(["spare row", "lesson: c", "lesson: a", "lesson: guest = meeting 2", "lesson: b"])
+    == ["c Jan 11", "guest Jan 13", "a Jan 20", "b Jan 25", "spare Jan 27"]
+}
+
+test "the mistake says how many too few meetings there are" {
+  flowing: List<Str> = [
+    "lesson: a", "lesson: b", "lesson: c", "lesson: d", "lesson: e", "lesson: f",
+  ]
+  expect rows_of(flowing + ["lesson: g = meeting 1"])
+    == ["1:1: the term has 2 too few meetings for the plan's lessons"]
+}
+
+test "dates follow a flowing lesson, in any handout" {
+  expect outcome_of([
+    `{{day after report, short}} {{deadline report = a week after a, later if closed, short}}`,
+    `{{lesson: a}}{{a, short}}{{spare row}}{{end plan}}`,
+  ]) == ["Jan 20 Jan 19", "Jan 11"]
+}
+
+test "a flowing lesson's name is defined once" {
+  expect rows_of(["lesson: a", "lesson: The A"]) == [`1:2: "a" is already defined at 1:1`]
+  expect outcome_of([plan_of(["lesson: a", "spare row"])], "{short_term}\nperiod a: 2027-01-11")
+    == [`1:1: "a" is already defined in the calendar`]
 }

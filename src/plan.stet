@@ -13,6 +13,8 @@ pub data Plan {
 
 pub data Lesson { place: Place, pace: Pace, row: List<Piece> }
 
+pub fn Plan.is_held(self, name: Str) -> Bool { @lessons.get(name)?.pace is some(:held(_)) }
+
 // Returns none if the course has no plan.
 pub fn find(handouts: [Handout]) -> Plan? {
   check_shape(handouts)

@@ -10,7 +10,7 @@ pub type PlanMark = row(RowKind) | end | field(Field)
 pub type RowKind = lesson(Text, Pace) | spare
 
 // How a lesson gets its date. A held one's mark defines it as any event's does, and shows nothing.
-pub type Pace = | held(Mark)
+pub type Pace = held(Mark) | flowing
 
 // What a mark that begins with "this" says about its row.
 pub type Field = day(Style) | number
@@ -41,11 +41,9 @@ fn after_lesson_label(text: Str) -> Str? {
 fn parse_lesson(text: Str, clauses: Str?, place: Place) -> RowKind {
   (label, date) = text.cut('=')
   name = grammar.parse_name(label)
-  if clauses is not none {
-    fail Unreadable { message: "a lesson that's held to a date can't have a clause" }
-  }
+  if clauses is not none { fail Unreadable { message: "a lesson can't have a clause" } }
 
-  timing = Timing { phrase: grammar.parse_phrase(date else "") }
+  timing = Timing { phrase: grammar.parse_phrase(date else return :lesson(name, :flowing)) }
   :lesson(name, :held(Mark { place, defines: name, timing, display: :hidden }))
 }
 

@@ -25,7 +25,7 @@ test "a name can't begin as a lesson's mark does" {
 test "a held lesson takes no clause" {
   clause = each("optional", "later if closed", "short", "")
   expect outcome_of([`{{lesson: guest = meeting 1, ` + clause + `}}`])
-    == ["1:1: a lesson that's held to a date can't have a clause"]
+    == ["1:1: a lesson can't have a clause"]
 }
 
 test "without its colon, \"lesson\" is a word like any other" {

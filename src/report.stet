@@ -2,7 +2,6 @@
 import printf
 import unicode
 import ./course { Course }
-import ./handout { Mark }
 import ./term { Term }
 import ./wording
 
@@ -23,13 +22,15 @@ pub fn Report.text(self) -> Text { @sections.join("\n") }
 
 // The named events, in order of date.
 pub fn schedule_lines(course: Course, term: Term) -> List<Text> {
-  names = course.definitions.keys().sorted_by(name => term.event_date(name).first)
-  rows = names.map(name => schedule_row(term, name, course.definition(name)))
+  names = course.events.keys().sorted_by(name => term.event_date(name).first)
+  rows = names.map(name => schedule_row(course, term, name))
   unicode.format_table(rows, [:left, :left, :left, :left]).lines().map(line => "{line.trim_end()}")
 }
 
-fn schedule_row(term: Term, name: Str, mark: Mark) -> List<Text> {
+fn schedule_row(course: Course, term: Term, name: Str) -> List<Text> {
   date = term.event_date(name)
+  mark = course.definitions.get(name)
+    else return [wording.span_text(date), "{name}", "{course.place_of(name)}", ""]
   landed = term.lookup(mark.timing.phrase) else panic("an event with a date has landed somewhere")
   [
     wording.span_text(date),

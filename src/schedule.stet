@@ -24,7 +24,7 @@ pub fn resolve(calendar: Calendar, periods: Dates, events: Events) -> Dates {
 
   claim no_circle_is_dated(events, result)
 
-  var dates = periods
+  var dates = copy periods
   sorted = dependencies.sort(events)
   prove every name: Text {
     if is_named(sorted.circles, name) {

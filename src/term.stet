@@ -26,7 +26,7 @@ pub data Term {
 pub fn Term.new(course: Course, source: CalendarFile) -> Term {
   claim result.calendar == source.calendar
   claim every name, span in source.periods { result.dates.get(name) == span }
-  claim every name, _ in result.dates { source.periods.has(name) or course.definitions.has(name) }
+  claim every name, _ in result.dates { source.periods.has(name) or course.events.has(name) }
 
   // An event has the date that its mark gives from the final dates, whenever it gives one.
   claim every name, mark in course.definitions {
@@ -45,20 +45,20 @@ pub fn Term.new(course: Course, source: CalendarFile) -> Term {
   }
 
   var conflicts = List<Remark>()
-  for name, mark in course.definitions {
-    invariant every other, _ in course.definitions {
+  for name, place in course.events {
+    invariant every other, _ in course.events {
       _rest.has(other) or not source.periods.has(other) or conflicts.size > 0
     }
 
     if source.periods.has(name) {
       message = "\"{name}\" is already defined in the calendar"
-      conflicts.push(Remark { place: mark.place, message })
+      conflicts.push(Remark { place, message })
     }
   }
 
   events = events_of(course, source.periods)
   conflicts.append(schedule.circles(events).map(circle => circle_remark(course, circle)))
-  dates = schedule.resolve(source.calendar, source.periods, events)
+  var dates = schedule.resolve(source.calendar, source.periods, events)
   var placed = Placement {}
   if course.plan is some(plan) {
     {
@@ -67,6 +67,13 @@ pub fn Term.new(course: Course, source: CalendarFile) -> Term {
     } catch misfit {
       conflicts.append(misfit.remarks)
     }
+
+    // Now that the flowing lessons have dates, so can the events that depend on them.
+    for day, name in placed.lessons {
+      if not dates.has(name) { dates[name] = Span.of_day(day) }
+    }
+
+    dates = schedule.resolve(source.calendar, dates, events_of(course, dates))
   }
 
   Term {
@@ -96,7 +103,7 @@ fn events_of(course: Course, periods: Dates) -> Events {
 
 fn circle_remark(course: Course, circle: Circle) -> Remark {
   Remark {
-    place: course.definition(circle[0]).place,
+    place: course.place_of(circle[0]),
     message: "circular definition: {circle.join(" -> ")}",
   }
 }
