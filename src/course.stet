@@ -64,3 +64,8 @@ pub fn Course.place_of(self, name: Str) -> read Place {
 pub fn Course.plan_in(self, file: Str) -> read Plan? {
   if @plan?.place.file == file { @plan } else { none }
 }
+
+pub fn Course.held_lessons(self) -> List<Text> {
+  plan = @plan else return []
+  plan.lessons.keys().filter(name => plan.is_held(name))
+}

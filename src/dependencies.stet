@@ -1,7 +1,10 @@
 // Puts events in an order in which they can be dated, and finds the circles among them.
 import ./timing { Timing }
 
-pub type Events = Map<Text, Timing>
+pub type Events = Map<Text, Event>
+
+// A flowing lesson has no timing of its own. It depends on all of the held lessons, which it names.
+pub type Event = timed(Timing) | flowing(Frozen<List<Text>>)
 
 // Each depends on the next, and the last is the first again, as in [a, b, a].
 pub type Circle = List<Text>
@@ -67,9 +70,13 @@ fn Search.sort_from(edit self, start: Text) {
 
 // An event that this one depends on, and that has no place in the order yet.
 fn Search.awaited_by(self, name: Text) -> Text? {
-  phrase = (try @events.get(name)).phrase
-  if @is_awaited(phrase.start.anchor) { return phrase.start.anchor }
-  if @is_awaited(phrase.end.anchor) { phrase.end.anchor } else { none }
+  match try @events.get(name) {
+    :timed(Timing { phrase, .. }) => {
+      if @is_awaited(phrase.start.anchor) { return phrase.start.anchor }
+      if @is_awaited(phrase.end.anchor) { phrase.end.anchor } else { none }
+    }
+    :flowing(held) => held.first_where(other => @is_awaited(other))
+  }
 }
 
 fn Search.is_awaited(self, name: Text) -> Bool { @events.has(name) and not @order.has(name) }
@@ -100,8 +107,11 @@ fn Search.close_circle(edit self, depth: Int) {
 }
 
 pub spec fn depends_on(events: Events, name: Text, other: Text) -> Bool {
-  events.get(name) is some(timing)
-    and (timing.phrase.start.anchor == other or timing.phrase.end.anchor == other)
+  match events.get(name) {
+    some(:timed(timing)) => timing.phrase.start.anchor == other or timing.phrase.end.anchor == other
+    some(:flowing(held)) => held.has(other)
+    none => false
+  }
 }
 
 pub spec fn is_chain(events: Events, names: [Text]) -> Bool {
@@ -122,11 +132,11 @@ pub spec fn comes_before(order: Set<Text>, a: Text, b: Text) -> Bool {
 
 // Each event in the order so far is in a circle, or comes after the events that it depends on.
 pub spec fn is_in_order(events: Events, order: Set<Text>, circles: [Circle]) -> Bool {
-  every name, timing in events {
-    (start, end) = (timing.phrase.start.anchor, timing.phrase.end.anchor)
-    if order.has(name) and not is_named(circles, name) {
-      (not events.has(start) or comes_before(order, start, name))
-        and (not events.has(end) or comes_before(order, end, name))
+  every name in order {
+    every other, _ in events {
+      if depends_on(events, name, other) and not is_named(circles, name) {
+        comes_before(order, other, name)
+      }
     }
   }
 }
@@ -134,8 +144,7 @@ pub spec fn is_in_order(events: Events, order: Set<Text>, circles: [Circle]) -> 
 // Each of these events depends on one of them, so they form a circle or lead into one.
 pub spec fn is_circular(events: Events, names: Set<Text>) -> Bool {
   every name in names {
-    events.get(name) is some(timing)
-      and (names.has(timing.phrase.start.anchor) or names.has(timing.phrase.end.anchor))
+    any other in names { depends_on(events, name, other) }
   }
 }
 
@@ -152,9 +161,7 @@ pub spec fn misses_no_circle(events: Events, circles: [Circle]) -> Bool {
 pub proof fn circles_are_closed(events: Events, circles: [Circle], name: Text) {
   require every circle in circles { is_circle(events, circle) }
   require is_named(circles, name)
-  claim events.get(name) is some(timing)
-    and (is_named(circles, timing.phrase.start.anchor)
-      or is_named(circles, timing.phrase.end.anchor))
+  claim any other: Text { depends_on(events, name, other) and is_named(circles, other) }
 }
 
 // No circle has got into the order without one of its events being named.

@@ -478,6 +478,26 @@ test "a lesson that's held to a holiday is a mistake" with scenarios {
   })
 }
 
+test "a held lesson can't depend on a flowing one, even through a deadline" with scenarios {
+  rows: List<Text> = [
+    `{{lesson: sketching}}{{this day}}: Sketching`,
+    `{{lesson: critique = the meeting after the draft}}{{this day}}: Critique`,
+    `{{spare row}}{{this day}}: Studio`,
+    `{{end plan}}`,
+  ]
+  with_plan(rows, () => {
+    write_file("in/work.md", `Draft: {{deadline draft = the Friday after sketching}}`)
+    stderr = """
+      plan.md:1: circular definition: sketching -> critique -> draft -> sketching
+      plan.md:2: the plan can't be laid out, as "critique" has no date
+      plan.md:2: this depends on "draft", which has no date
+      work.md:1: this depends on "sketching", which has no date
+
+      """
+    expect run_command("in -c spring.txt -o out") == CommandResult { exit_code: 1, stderr }
+  })
+}
+
 // The lines under a heading of the report.
 fn section(report: Str, title: Str) -> List<Text> {
   rest = report.cut_text("\n{title}:\n").1 else ""

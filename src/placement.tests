@@ -75,3 +75,14 @@ test "a flowing lesson's name is defined once" {
   expect outcome_of([plan_of(["lesson: a", "spare row"])], "{short_term}\nperiod a: 2027-01-11")
     == [`1:1: "a" is already defined in the calendar`]
 }
+
+test "a held lesson that depends on a flowing one is a circle, whatever else is wrong" {
+  expect rows_of(["lesson: a = meeting 9", "lesson: b = meeting after c", "lesson: c", "spare row"])
+    == [
+      `1:1: the plan can't be laid out, as "a" has no date`,
+      `1:1: this calendar has no such date`,
+      `1:2: circular definition: b -> c -> b`,
+      `1:2: the plan can't be laid out, as "b" has no date`,
+      `1:2: this depends on "c", which has no date`,
+    ]
+}

@@ -1,63 +1,71 @@
 // Gives dates to named events that depend on one another.
 import ./calendar { Calendar }
-import ./dependencies { Circle, Events, is_circle, is_circular, is_named, misses_no_circle }
+import ./dependencies {
+  Circle, Events, depends_on, is_circle, is_circular, is_named, misses_no_circle,
+}
 import ./phrase { Outcome }
-import ./timing { Dates, Timing }
+import ./timing { Dates }
 
-// Returns the calendar's own periods, and the date of each event that can have one.
-pub fn resolve(calendar: Calendar, periods: Dates, events: Events) -> Dates {
-  require every name, _ in events { not periods.has(name) }
-  claim every name, span in periods { result.get(name) == span }
-  claim every name, _ in result { periods.has(name) or events.has(name) }
+// Returns the dates that are known already, and that of each timed event that can have one.
+pub fn resolve(calendar: Calendar, known: Dates, events: Events) -> Dates {
+  proved require no_circle_is_dated(events, known)
+  claim every name, span in known { result.get(name) == span }
+  claim every name, _ in result { known.has(name) or events.get(name) is some(:timed(_)) }
 
   // Each date is what its definition gives, from the final dates of what it depends on.
-  claim every name, timing in events {
-    if result.get(name) is some(date) {
+  claim every name, event in events {
+    if event is :timed(timing) and not known.has(name) and result.get(name) is some(date) {
       timing.outcome(calendar, result) == some(Outcome.dated(date))
     }
   }
 
   // No event goes without a date if its definition gives one.
-  claim every name, timing in events {
-    if timing.outcome(calendar, result) is some(:dated(_)) { result.has(name) }
+  claim every name, event in events {
+    if event is :timed(timing) and timing.outcome(calendar, result) is some(:dated(_)) {
+      result.has(name)
+    }
   }
 
   claim no_circle_is_dated(events, result)
 
-  var dates = copy periods
+  var dates = copy known
   sorted = dependencies.sort(events)
   prove every name: Text {
     if is_named(sorted.circles, name) {
-      events.get(name) is some(timing)
-        and (is_named(sorted.circles, timing.phrase.start.anchor)
-          or is_named(sorted.circles, timing.phrase.end.anchor))
+      any other: Text {
+        depends_on(events, name, other) and is_named(sorted.circles, other)
+      }
     }
   } by {
     dependencies.circles_are_closed(events, sorted.circles, name)
   }
 
   for at in 0..sorted.order.size {
-    invariant every name, span in periods { dates.get(name) == span }
-    invariant every name, _ in dates { periods.has(name) or events.has(name) }
-    invariant every name, timing in events {
-      if dates.get(name) is some(date) {
+    invariant every name, span in known { dates.get(name) == span }
+    invariant every name, _ in dates { known.has(name) or events.get(name) is some(:timed(_)) }
+    invariant every name, event in events {
+      if event is :timed(timing) and not known.has(name) and dates.get(name) is some(date) {
         timing.outcome(calendar, dates) == some(Outcome.dated(date))
       }
     }
 
     invariant no_circle_is_dated(events, dates)
     invariant every name, _ in dates { not is_named(sorted.circles, name) }
-    invariant every name, timing in events {
+    invariant every name, event in events {
       if sorted.order.position(name) is some(done)
           and done < at
+          and event is :timed(timing)
           and timing.outcome(calendar, dates) is some(:dated(_)) {
         dates.has(name)
       }
     }
 
     next = sorted.order.key_at(at)
-    definition = events.get(next) else panic("only events are ordered")
-    if definition.outcome(calendar, dates) is some(:dated(found)) { dates[next] = found }
+    if events.get(next) is some(:timed(definition))
+        and not dates.has(next)
+        and definition.outcome(calendar, dates) is some(:dated(found)) {
+      dates[next] = found
+    }
   }
 
   dates

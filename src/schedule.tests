@@ -1,14 +1,12 @@
 import ./grammar
 import ./helpers { on, spring }
+import ./timing { Timing }
 
 fn deadlines(definitions: [(Str, Str)]) -> Events {
   var events: Events = Map()
   for (name, text) in definitions {
-    events[name] = Timing {
-      phrase: grammar.parse_phrase(text),
-      if_closed: :later,
-      is_deadline: true,
-    }
+    events[name] =
+      :timed(Timing { phrase: grammar.parse_phrase(text), if_closed: :later, is_deadline: true })
   }
 
   events

@@ -73,7 +73,7 @@ pub fn Term.new(course: Course, source: CalendarFile) -> Term {
       if not dates.has(name) { dates[name] = Span.of_day(day) }
     }
 
-    dates = schedule.resolve(source.calendar, dates, events_of(course, dates))
+    dates = schedule.resolve(source.calendar, dates, events)
   }
 
   Term {
@@ -90,12 +90,23 @@ pub fn Term.new(course: Course, source: CalendarFile) -> Term {
 // The events whose names the calendar hasn't taken.
 fn events_of(course: Course, periods: Dates) -> Events {
   claim every name: Text {
-    result.get(name) == if periods.has(name) { none } else { course.definitions.get(name)?.timing }
+    match result.get(name) {
+      none => periods.has(name) or not course.events.has(name)
+      some(:timed(timing)) =>
+        not periods.has(name) and course.definitions.get(name)?.timing == timing
+      some(:flowing(held)) =>
+        not periods.has(name) and not course.definitions.has(name) and held == course.held_lessons()
+    }
   }
 
+  held = Frozen.of(course.held_lessons())
   var events: Events = Map()
-  for name, mark in course.definitions {
-    if not periods.has(name) { events[name] = mark.timing }
+  for name, _ in course.events {
+    if periods.has(name) { continue }
+    events[name] = match course.definitions.get(name) {
+      some(mark) => :timed(mark.timing)
+      none => :flowing(held)
+    }
   }
 
   events
