@@ -67,5 +67,5 @@ pub fn Course.plan_in(self, file: Str) -> read Plan? {
 
 pub fn Course.held_lessons(self) -> List<Text> {
   plan = @plan else return []
-  plan.lessons.keys().filter(name => plan.is_held(name))
+  plan.lessons.filter_map((name, lesson) => if lesson.pace is :held(_) { some(name) } else { none })
 }

@@ -51,7 +51,7 @@ fn fill_handout(course: Course, term: Term, handout: Handout, edit mistakes: Lis
     else return fill_pieces(course, term, handout.pieces, edit mistakes)
 
   // Each mark is tried once first, however many times its row is written.
-  marks = handout.pieces.filter_map(piece => some(Piece.mark(try piece.date_mark())))
+  marks = handout.marks_in_use(term.placement.dropped).map(mark => Piece.mark(mark))
   _ = fill_pieces(course, term, marks, edit mistakes)
   if not mistakes.is_empty() { return "" }
 
@@ -91,10 +91,17 @@ fn fill_pieces(course: Course, term: Term, pieces: [Piece], edit mistakes: List<
 }
 
 fn check_names(course: Course, term: Term, mark: Mark) {
+  var dropped = List<Text>()
   for name in mark.timing.phrase.anchors() + (mark.assigned?.anchors() else []) {
     if not term.dates.has(name) and not course.events.has(name) {
       fail Unresolved { message: "\"{name}\" isn't a date phrase, and nothing has that name" }
     }
+
+    if term.placement.dropped.has(name) { dropped.push_unique("\"{name}\"") }
+  }
+
+  if not dropped.is_empty() {
+    fail Unresolved { message: "this depends on {dropped.join(" and ")}, which this term drops" }
   }
 }
 

@@ -34,6 +34,22 @@ pub fn Piece.definition(self) -> (Text, Place)? {
   }
 }
 
+// The marks that need a date, which are all but those in the rows of dropped lessons.
+pub fn Handout.marks_in_use(self, dropped: Set<Text>) -> List<read Mark> {
+  var marks = List<read Mark>(), is_dropped = false
+  for piece in @pieces {
+    match piece {
+      :plan_mark(:row(:lesson(name, _)), _) => is_dropped = dropped.has(name)
+      :plan_mark(:row(_) | :end, _) => is_dropped = false
+      else => {}
+    }
+
+    if not is_dropped and piece.date_mark() is some(mark) { marks.push(mark) }
+  }
+
+  marks
+}
+
 pub data Mark {
   place: Place,
   defines: Text?,

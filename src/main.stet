@@ -87,6 +87,7 @@ fn run(options: Options) -> Report {
   rule = review.PileRule { size: options.pile_up, days: options.pile_up_days }
   var report = Report {}
   report.add("Schedule", schedule_lines(course, term))
+  report.add_if_any("Dropped lessons", term.placement.dropped.keys())
   report.add_if_any("Spare meetings", term.placement.spare.map(day => wording.day_text(day)))
   report.add("Pile-ups", review.pile_ups(course, term, rule))
   if options.previous is some(file) {

@@ -498,6 +498,71 @@ test "a held lesson can't depend on a flowing one, even through a deadline" with
   })
 }
 
+const crowded_plan: List<Text> = [
+  `{{lesson: sketching}}{{this day}}: Sketching`,
+  `{{lesson: color, optional}}{{this day}}: Color`,
+  `{{lesson: history, optional}}{{this day}}: History. Read by {{2 days before history}}`,
+  `{{lesson: interviews}}{{this day}}: Interviews`,
+  `{{lesson: ethics, optional}}{{this day}}: Ethics`,
+  `{{lesson: testing}}{{this day}}: Testing`,
+  `{{lesson: demos = the last meeting}}{{this day}}: Demos`,
+  `{{end plan}}`,
+]
+
+test "drops the last optional lessons, and says which" with scenarios {
+  with_plan(crowded_plan, () => {
+    expected = """
+      Schedule:
+        Monday, January 11     sketching   plan.md:1
+        Wednesday, January 13  color       plan.md:2
+        Wednesday, January 20  interviews  plan.md:4
+        Monday, January 25     testing     plan.md:6
+        Wednesday, January 27  demos       plan.md:7
+
+      Dropped lessons:
+        history
+        ethics
+
+      Pile-ups: none
+
+      Wrote 1 file to out
+
+      """
+    expect run_command("in -c spring.txt -o out") == CommandResult { stdout: expected }
+    expect read_file("out/plan.md") == """
+      Monday, January 11: Sketching
+      Wednesday, January 13: Color
+      Wednesday, January 20: Interviews
+      Monday, January 25: Testing
+      Wednesday, January 27: Demos
+
+      """
+  })
+}
+
+test "a deadline that needs a dropped lesson stops the run" with scenarios {
+  with_plan(crowded_plan, () => {
+    write_file("in/work.md", `Essay: {{deadline essay = the Friday after ethics}}`)
+    expect run_command("in -c spring.txt -o out") == CommandResult {
+      exit_code: 1,
+      stderr: "work.md:1: this depends on \"ethics\", which this term drops\n",
+    }
+  })
+}
+
+test "says how many too few meetings there are, if dropping can't suffice" with scenarios {
+  rows =
+    crowded_plan.map(row => row.replace("color, optional", "color").replace("y, optional", "y"))
+  with_plan(rows, () => {
+    stderr = """
+      plan.md:1: the term has 1 too few meetings for the plan's lessons
+      plan.md:3: this depends on "history", which has no date
+
+      """
+    expect run_command("in -c spring.txt -o out") == CommandResult { exit_code: 1, stderr }
+  })
+}
+
 // The lines under a heading of the report.
 fn section(report: Str, title: Str) -> List<Text> {
   rest = report.cut_text("\n{title}:\n").1 else ""

@@ -8,21 +8,38 @@ import ./wording
 
 pub data Placement {
   lessons: Map<Day, Text> = Map(),
-  spare: List<Day> = [],  // the meetings that are left over
+  dropped: Set<Text> = Set(),  // in the order written
+  spare: List<Day> = [],       // the meetings that are left over
 }
 
 // Fails if the lessons don't fit. `dates` has those of the held lessons.
 pub fn place(plan: Plan, calendar: Calendar, dates: Dates) -> Placement {
   var lessons = place_held(plan, calendar, dates)
   free = calendar.meetings().filter(day => not lessons.has(day))
-  flowing = plan.lessons.keys().filter(name => not plan.is_held(name))
-  if flowing.size > free.size {
-    message = "the term has {flowing.size - free.size} too few meetings for the plan's lessons"
+  required = plan.lessons.count((_, lesson) => lesson.pace is :flowing)
+  if required > free.size {
+    message = "the term has {required - free.size} too few meetings for the plan's lessons"
     fail Mistakes { remarks: [Remark { place: plan.place, message }] }
   }
 
-  for at, name in flowing { lessons[free[at]] = name }
-  Placement { lessons, spare: free[flowing.size..] }
+  // The first optional lessons get the meetings that the others don't need.
+  var room = free.size - required, taken = 0, dropped = Set<Text>()
+  for name, lesson in plan.lessons {
+    match lesson.pace {
+      :held(_) => continue
+      :flowing => {}
+      :optional if room > 0 => room -= 1
+      :optional => {
+        dropped.put(name)
+        continue
+      }
+    }
+
+    lessons[free[taken]] = name
+    taken += 1
+  }
+
+  Placement { lessons, dropped, spare: free[taken..] }
 }
 
 fn place_held(plan: Plan, calendar: Calendar, dates: Dates) -> Map<Day, Text> {

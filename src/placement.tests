@@ -86,3 +86,44 @@ test "a held lesson that depends on a flowing one is a circle, whatever else is 
       `1:2: this depends on "c", which has no date`,
     ]
 }
+
+test "just enough optional lessons are dropped, last first" {
+  marks: List<Str> = ["lesson: a, optional", "lesson: b", "lesson: c, Optional", "lesson: d"]
+  expect rows_of(marks + ["spare row"])
+    == ["a Jan 11", "b Jan 13", "c Jan 20", "d Jan 25", "spare Jan 27"]
+  expect rows_of(marks + ["lesson: e"])
+    == ["a Jan 11", "b Jan 13", "c Jan 20", "d Jan 25", "e Jan 27"]
+  expect rows_of(marks + ["lesson: e", "lesson: f = meeting 1", "spare row"])
+    == ["f Jan 11", "a Jan 13", "b Jan 20", "d Jan 25", "e Jan 27"]
+  expect rows_of(marks + ["lesson: e", "lesson: f", "lesson: g"])
+    == ["b Jan 11", "d Jan 13", "e Jan 20", "f Jan 25", "g Jan 27"]
+}
+
+const one_meeting = "term: 2027-01-11\nmeets: Monday"
+
+test "the marks in a dropped lesson's row need no dates" {
+  rows = `{{lesson: b, optional}}{{c}}{{meeting 9}}{{finals}}{{lesson: c, optional}}{{b}}`
+  expect outcome_of([rows + `{{lesson: a}}{{a, short}}{{end plan}}`], one_meeting) == ["Jan 11"]
+}
+
+test "any other mark that needs a dropped lesson is a mistake that names it" {
+  (mark, names) = each(
+    (`{{b, hidden}}`, `"b"`),
+    (`{{a to the day after c}}`, `"c"`),
+    (`{{b to c}}`, `"b" and "c"`),
+  )
+  (first, dropped) = (`{{lesson: a}}`, `{{lesson: b, optional}}{{lesson: c, optional}}`)
+  text = each(
+    mark + first + dropped + `{{end plan}}`,
+    dropped + first + mark + `{{end plan}}`,
+    first + dropped + `{{spare row}}` + mark + `{{end plan}}`,
+    first + dropped + `{{end plan}}` + mark,
+  )
+  expect outcome_of([text], one_meeting) == ["1:1: this depends on {names}, which this term drops"]
+}
+
+test "work can't be assigned at a dropped lesson" {
+  plan = `{{lesson: a}}{{lesson: b, optional}}{{end plan}}`
+  expect outcome_of([plan, `{{deadline essay = a, assigned b}}`], one_meeting)
+    == [`2:1: this depends on "b", which this term drops`]
+}

@@ -13,8 +13,6 @@ pub data Plan {
 
 pub data Lesson { place: Place, pace: Pace, row: List<Piece> }
 
-pub fn Plan.is_held(self, name: Str) -> Bool { @lessons.get(name)?.pace is some(:held(_)) }
-
 // Returns none if the course has no plan.
 pub fn find(handouts: [Handout]) -> Plan? {
   check_shape(handouts)
@@ -81,7 +79,7 @@ fn Shape.read(edit self, piece: Piece) {
     :plan_mark(:field(_), place) => if @row is none {
       @refuse(place, "this mark only works in a row of the plan")
     }
-    :mark(mark) => if mark.defines is some(name) and @row is some(:spare) {
+    :mark(mark) => if mark.defines is some(name) and @row is some(:lesson(_, :optional) | :spare) {
       @refuse(mark.place, "\"{name}\" can't be defined in a row that may be left out or repeated")
     }
     :prose(_) | :unreadable(_) => {}

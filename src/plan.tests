@@ -26,7 +26,7 @@ test "a \"this\" mark is a mistake outside a row" {
 }
 
 test "no event is defined in a row that may be left out or repeated" {
-  row = `{{spare row}}`
+  row = each(`{{spare row}}`, `{{lesson: a, optional}}`)
   expect outcome_of([row + `{{quiz = meeting 1}}{{end plan}}`])
     == [`1:1: "quiz" can't be defined in a row that may be left out or repeated`]
 }

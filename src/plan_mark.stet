@@ -10,7 +10,8 @@ pub type PlanMark = row(RowKind) | end | field(Field)
 pub type RowKind = lesson(Text, Pace) | spare
 
 // How a lesson gets its date. A held one's mark defines it as any event's does, and shows nothing.
-pub type Pace = held(Mark) | flowing
+// An optional one flows too, unless it's dropped.
+pub type Pace = held(Mark) | flowing | optional
 
 // What a mark that begins with "this" says about its row.
 pub type Field = day(Style) | number
@@ -41,10 +42,13 @@ fn after_lesson_label(text: Str) -> Str? {
 fn parse_lesson(text: Str, clauses: Str?, place: Place) -> RowKind {
   (label, date) = text.cut('=')
   name = grammar.parse_name(label)
-  if clauses is not none { fail Unreadable { message: "a lesson can't have a clause" } }
+  if clauses is some(clause) {
+    if date is none and grammar.words_of(clause) is ["optional"] { return :lesson(name, :optional) }
+    fail Unreadable { message: `a lesson can have a date, or say "optional", but nothing more` }
+  }
 
-  timing = Timing { phrase: grammar.parse_phrase(date else return :lesson(name, :flowing)) }
-  :lesson(name, :held(Mark { place, defines: name, timing, display: :hidden }))
+  phrase = grammar.parse_phrase(date else return :lesson(name, :flowing))
+  :lesson(name, :held(Mark { place, defines: name, timing: Timing { phrase }, display: :hidden }))
 }
 
 table fixed_mark(words: Str) -> PlanMark? {

@@ -22,10 +22,11 @@ test "a name can't begin as a lesson's mark does" {
     == [`1:1: "lesson: notes" can't be a name, as it means something else in a mark`]
 }
 
-test "a held lesson takes no clause" {
-  clause = each("optional", "later if closed", "short", "")
-  expect outcome_of([`{{lesson: guest = meeting 1, ` + clause + `}}`])
-    == ["1:1: a lesson can't have a clause"]
+test "a lesson's only clause is \"optional\", and a held one has none" {
+  clause = each("later if closed", "short", "", "optional, optional", "optional = meeting 1")
+  rest = each(", {clause}", " = meeting 1, {clause}", " = meeting 1, optional")
+  expect outcome_of([`{{lesson: guest` + rest + `}}`])
+    == [`1:1: a lesson can have a date, or say "optional", but nothing more`]
 }
 
 test "without its colon, \"lesson\" is a word like any other" {

@@ -22,7 +22,9 @@ pub fn Report.text(self) -> Text { @sections.join("\n") }
 
 // The named events, in order of date.
 pub fn schedule_lines(course: Course, term: Term) -> List<Text> {
-  names = course.events.keys().sorted_by(name => term.event_date(name).first)
+  names = course.events.keys()
+    .filter(name => not term.placement.dropped.has(name))
+    .sorted_by(name => term.event_date(name).first)
   rows = names.map(name => schedule_row(course, term, name))
   unicode.format_table(rows, [:left, :left, :left, :left]).lines().map(line => "{line.trim_end()}")
 }

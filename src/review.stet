@@ -108,8 +108,7 @@ pub fn worth_a_look(course: Course, term: Term) -> List<Text> {
 fn odd_dates(course: Course, term: Term) -> List<Text> {
   var found = List<Text>()
   for each in course.handouts {
-    for piece in each.pieces {
-      :mark(mark) = piece else continue
+    for mark in each.marks_in_use(term.placement.dropped) {
       if mark.timing.if_closed is none
           and term.lookup(mark.timing.phrase) is some(date)
           and date.is_one_day()
@@ -170,8 +169,7 @@ fn has_usual_class_day(calendar: Calendar, span: Span) -> Bool {
 fn weekdays_outside_term(course: Course, term: Term) -> List<Text> {
   var found = List<Remark>()
   for each in course.handouts {
-    for piece in each.pieces {
-      :mark(mark) = piece else continue
+    for mark in each.marks_in_use(term.placement.dropped) {
       if not mark.timing.is_deadline
           and mark.timing.phrase.is_weekday_of_term_week()
           and mark.timing.outcome(term.calendar, term.dates) is some(:dated(date))

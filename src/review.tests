@@ -143,3 +143,16 @@ test "each kind of slip is listed by file, whatever order the files were read in
     "y:1: y is due Wednesday, January 13, before it's assigned",
   ]
 }
+
+test "nothing in a dropped lesson's row is worth a look, and a repeated row is looked at once" {
+  marks = `{{Monday of week 1}} {{day before meeting 1}}`
+  expected: List<Text> = [
+    "1:1: Tuesday, January 12 is a closed day",
+    "1:1: Monday, January 11 is outside the term",
+  ]
+  expect looks_in([`{{spare row}}` + marks + `{{end plan}}`]) == expected
+
+  course = course_of([`{{lesson: a}}{{lesson: b, optional}}` + marks + `{{end plan}}`])
+  one_meeting = "term: 2027-01-13\nmeets: Wednesday\nclosed: 2027-01-12"
+  expect worth_a_look(course, term_of(course, one_meeting)).is_empty()
+}

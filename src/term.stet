@@ -121,7 +121,7 @@ fn circle_remark(course: Course, circle: Circle) -> Remark {
 
 // Only for a term in which every mark has been found to have a date.
 pub fn Term.event_date(self, name: Str) -> Span {
-  @dates.get(name) else panic("every event has a date")
+  @dates.get(name) else panic("every event but a dropped lesson has a date")
 }
 
 pub data Deadline { name: Text, due: Day }
