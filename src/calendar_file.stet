@@ -17,7 +17,15 @@ pub data CalendarFile {
 }
 
 // The "closed" and "no class" lines, in the order that they're written.
-pub data DaysOff { closed: List<(Span, Place)> = [], no_class: List<(Span, Place)> = [] }
+pub data DaysOff {
+  closed: List<(Span, Place)> = [],
+  no_class: List<(Span, Place)> = [],
+  titled: List<(Span, Text)> = [],  // those of either kind that have a title
+}
+
+pub fn DaysOff.title_on(self, day: Day) -> Text? {
+  @titled.first_where(((span, _)) => span.has(day))?.1
+}
 
 // What the lines so far have said.
 type Draft {
@@ -102,16 +110,16 @@ fn Draft.read_line(edit self, line: Str, place: Place) {
   (label, some(value)) = line.cut(':') else fail unknown_label()
   words = grammar.words_of(label)
   match words {
-    ["term"] => _ = @add_period(term_name, value)
+    ["term"] => @add_period(term_name, value)
     ["meets"] => set_weekdays(edit @meets_on, value, place)
     ["weekend"] => set_weekdays(edit @weekend, value, place)
-    ["closed"] => @days_off.closed.push((parse_dates(value).0, place))
+    ["closed"] => @days_off.closed.push((@read_days_off(value), place))
     ["closed", ..] => {
-      span = @add_period(grammar.parse_name(words[1..].join(" ")), value)
-      @days_off.closed.push((span, place))
+      @add_period(grammar.parse_name(words[1..].join(" ")), value)
+      @days_off.closed.push((@read_days_off(value), place))
     }
-    ["period", ..] => _ = @add_period(grammar.parse_name(words[1..].join(" ")), value)
-    ["no", "class"] => @days_off.no_class.push((parse_dates(value).0, place))
+    ["period", ..] => @add_period(grammar.parse_name(words[1..].join(" ")), value)
+    ["no", "class"] => @days_off.no_class.push((@read_days_off(value), place))
     ["extra", "class"] => @extra_classes.push((parse_dates(value).0, place))
     else => fail unknown_label()
   }
@@ -123,11 +131,16 @@ fn unknown_label() -> Unreadable {
   }
 }
 
-fn Draft.add_period(edit self, name: Str, value: Str) -> Span {
+fn Draft.add_period(edit self, name: Str, value: Str) {
   if @periods.has(name) { fail Unreadable { message: "\"{name}\" already has dates" } }
   (span, title) = parse_dates(value)
   @periods[name] = span
   if title is some(text) { @titles[name] = text }
+}
+
+fn Draft.read_days_off(edit self, value: Str) -> Span {
+  (span, title) = parse_dates(value)
+  if title is some(text) { @days_off.titled.push((span, text)) }
   span
 }
 

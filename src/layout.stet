@@ -6,18 +6,24 @@ import ./plan_mark { Field }
 import ./term { Term }
 import ./wording
 
-// A row of the plan, on one of the days that it's written for.
-data Row { day: Day, number: Int, pieces: List<Piece> }
+// A row of the plan, on one of the days that it's written for. Only a meeting has a number.
+data Row { day: Day, number: Int?, pieces: List<Piece> }
 
 // The plan's whole handout, with only prose and ordinary marks left in it.
 pub fn lay_out(plan: Plan, term: Term) -> List<Piece> {
-  plan.before + dated_rows(plan, term).flat_map(row => with_fields(row)) + plan.after
+  plan.before + dated_rows(plan, term).flat_map(row => with_fields(term, row)) + plan.after
 }
 
 fn dated_rows(plan: Plan, term: Term) -> List<Row> {
-  var rows = List<Row>()
-  for at, day in term.calendar.meetings() {
-    rows.push(Row { day, number: at + 1, pieces: meeting_row(plan, term, day) })
+  calendar = term.calendar
+  var rows = List<Row>(), meetings = 0
+  for day in calendar.term.first..calendar.term.last + 1 {
+    if calendar.is_a(:meeting, day) {
+      meetings += 1
+      rows.push(Row { day, number: meetings, pieces: meeting_row(plan, term, day) })
+    } else if plan.off is some(pieces) and calendar.meets_on.has(days.weekday_of(day)) {
+      rows.push(Row { day, number: none, pieces })
+    }
   }
 
   rows
@@ -29,17 +35,18 @@ fn meeting_row(plan: Plan, term: Term, day: Day) -> List<Piece> {
   (plan.lessons.get(name) else panic("only the plan's lessons are placed")).row
 }
 
-fn with_fields(row: Row) -> List<Piece> {
+fn with_fields(term: Term, row: Row) -> List<Piece> {
   row.pieces.map(piece => if piece is :plan_mark(:field(field), _) {
-    Piece.prose(field_text(row, field))
+    Piece.prose(field_text(term, row, field))
   } else {
     piece
   })
 }
 
-fn field_text(row: Row, field: Field) -> Text {
+fn field_text(term: Term, row: Row, field: Field) -> Text {
   match field {
     :day(style) => wording.day_text(row.day, style)
-    :number => "{row.number}"
+    :number => if row.number is some(number) { "{number}" } else { "" }
+    :title => term.days_off.title_on(row.day) else "No class"
   }
 }

@@ -23,3 +23,31 @@ test "a mistake in a row is listed once, however many times the row is written" 
   expect outcome_of([`{{spare row}}{{meeting 6}}{{end plan}}`], calendar)
     == ["1:1: this calendar has no such date"]
 }
+
+test "an off row is for each usual class day that's lost, with the first title that covers it" {
+  calendar = """
+    term: 2027-01-11 to 2027-02-01
+    meets: Monday, Wednesday
+    period exams: 2027-01-11 to 2027-02-01 "Exams"
+    closed: 2027-01-04 to 2027-01-11
+    no class: 2027-01-18 to 2027-01-25
+    no class: 2027-01-20 "Conference"
+    closed break: 2027-01-19 to 2027-01-25 "Winter Break"
+    closed: 2027-01-25 "Founders Day"
+    extra class: 2027-01-29
+    closed: 2027-02-01 to 2027-02-03 "Snow"
+    """
+  off = `{{off row}}{{this number}}-{{this day, short}}: {{this title}};`
+  spare = `{{spare row}}{{this number}}-{{this day, short}};`
+  expect outcome_of([off + spare + `{{end plan}}`], calendar)[0].split(';').list() == [
+    "-Jan 11: No class",
+    "1-Jan 13",
+    "-Jan 18: No class",
+    "-Jan 20: Conference",
+    "-Jan 25: Winter Break",
+    "2-Jan 27",
+    "3-Jan 29",
+    "-Feb 1: Snow",
+    "",
+  ]
+}

@@ -9,6 +9,7 @@ pub data Plan {
   after: List<Piece>,                  // and after its end
   lessons: Map<Text, Lesson> = Map(),  // by name, in the order written
   spare: List<Piece>? = none,
+  off: List<Piece>? = none,
 }
 
 pub data Lesson { place: Place, pace: Pace, row: List<Piece> }
@@ -34,6 +35,7 @@ fn split(pieces: [Piece]) -> Plan? {
     match kind {
       :lesson(name, pace) => plan.lessons[name] = Lesson { place: row_place, pace, row }
       :spare => plan.spare = row
+      :off => plan.off = row
     }
   }
 
@@ -52,6 +54,7 @@ type Shape {
   open_plan: Place? = none,  // the one that's waiting for its end
   row: RowKind? = none,
   spare: Place? = none,
+  off: Place? = none,
   mistakes: List<Remark> = [],
 }
 
@@ -76,10 +79,14 @@ fn Shape.read(edit self, piece: Piece) {
       if @open_plan is none { @refuse(place, "there's no plan here to end") }
       @close_plan()
     }
+    :plan_mark(:field(:title), place) => if @row is not some(:off) {
+      @refuse(place, "this mark only works in an off row")
+    }
     :plan_mark(:field(_), place) => if @row is none {
       @refuse(place, "this mark only works in a row of the plan")
     }
-    :mark(mark) => if mark.defines is some(name) and @row is some(:lesson(_, :optional) | :spare) {
+    :mark(mark) => if mark.defines is some(name)
+        and @row is some(:lesson(_, :optional) | :spare | :off) {
       @refuse(mark.place, "\"{name}\" can't be defined in a row that may be left out or repeated")
     }
     :prose(_) | :unreadable(_) => {}
@@ -96,6 +103,7 @@ fn Shape.start_row(edit self, kind: RowKind, place: Place) {
   match kind {
     :lesson(_, _) => {}
     :spare => only_once(edit @spare, place, "spare row", edit @mistakes)
+    :off => only_once(edit @off, place, "off row", edit @mistakes)
   }
 }
 

@@ -11,6 +11,11 @@ test "a course has one plan, with one spare row" {
     == ["1:2: {second} spare row. The first is at 1:1"]
 }
 
+test "a plan has one off row" {
+  expect outcome_of([`{{off row}}{{spare row}}` + "\n" + `{{off row}}{{end plan}}`])
+    == ["1:2: this is a second off row. The first is at 1:1"]
+}
+
 test "a plan ends once, in its own handout" {
   expect outcome_of([`{{spare row}}`, `{{end plan}}`])
     == [`1:1: this plan has no {{end plan}} in its handout`, "2:1: there's no plan here to end"]
@@ -25,8 +30,14 @@ test "a \"this\" mark is a mistake outside a row" {
     == ["1:1: this mark only works in a row of the plan"]
 }
 
+test "only an off row has a title" {
+  start = each("", `{{lesson: a}}`, `{{off row}}{{lesson: a}}`, `{{off row}}{{spare row}}`)
+  expect outcome_of([start + `{{this title}}{{lesson: b}}{{end plan}}`])
+    == ["1:1: this mark only works in an off row"]
+}
+
 test "no event is defined in a row that may be left out or repeated" {
-  row = each(`{{spare row}}`, `{{lesson: a, optional}}`)
+  row = each(`{{spare row}}`, `{{off row}}`, `{{lesson: a, optional}}`)
   expect outcome_of([row + `{{quiz = meeting 1}}{{end plan}}`])
     == [`1:1: "quiz" can't be defined in a row that may be left out or repeated`]
 }

@@ -7,14 +7,14 @@ import ./wording { Style }
 
 pub type PlanMark = row(RowKind) | end | field(Field)
 
-pub type RowKind = lesson(Text, Pace) | spare
+pub type RowKind = lesson(Text, Pace) | spare | off
 
 // How a lesson gets its date. A held one's mark defines it as any event's does, and shows nothing.
 // An optional one flows too, unless it's dropped.
 pub type Pace = held(Mark) | flowing | optional
 
 // What a mark that begins with "this" says about its row.
-pub type Field = day(Style) | number
+pub type Field = day(Style) | number | title
 
 // Returns none if this is an ordinary mark. `clauses` is all that follows its first comma.
 pub fn parse(head: Str, clauses: Str?, place: Place) -> PlanMark? {
@@ -53,8 +53,10 @@ fn parse_lesson(text: Str, clauses: Str?, place: Place) -> RowKind {
 
 table fixed_mark(words: Str) -> PlanMark? {
   "spare row"   => :row(:spare)
+  "off row"     => :row(:off)
   "end plan"    => :end
   "this day"    => :field(:day(:natural))
   "this number" => :field(:number)
+  "this title"  => :field(:title)
   else          => none
 }

@@ -1,7 +1,13 @@
 import ./helpers { outcome_of, short_term }
 
 test "only \"this day\" takes a clause, and only a date style" {
-  mark = each("spare row, optional", "end plan,", "this number, short")
+  mark = each(
+    "spare row, optional",
+    "off row, short",
+    "end plan,",
+    "this number, short",
+    "this title, title",
+  )
   expect outcome_of([`{{` + mark + `}}`]) == ["1:1: this mark can't have a clause"]
 
   clause = each("title", "hidden", "later if closed", "short, long")
@@ -10,7 +16,7 @@ test "only \"this day\" takes a clause, and only a date style" {
 }
 
 test "the plan's marks can't be names, in a handout or the calendar" {
-  name = each("spare row", "end plan", "this day", "this number")
+  name = each("spare row", "off row", "end plan", "this day", "this number", "this title")
   message = "\"{name}\" can't be a name, as it means something else in a mark"
   expect outcome_of([`{{The ` + name + ` = meeting 1}}`]) == ["1:1: {message}"]
   expect outcome_of([`{{lesson: ` + name + ` = meeting 1}}`]) == ["1:1: {message}"]
