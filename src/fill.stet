@@ -55,7 +55,7 @@ fn fill_handout(course: Course, term: Term, handout: Handout, edit mistakes: Lis
   _ = fill_pieces(course, term, marks, edit mistakes)
   if not mistakes.is_empty() { return "" }
 
-  fill_pieces(course, term, layout.lay_out(plan, term), edit mistakes)
+  fill_pieces(course, term, layout.lay_out(course, plan, term), edit mistakes)
 }
 
 fn fill_pieces(course: Course, term: Term, pieces: [Piece], edit mistakes: List<Remark>) -> Text {
@@ -140,7 +140,7 @@ fn title_of(term: Term, mark: Mark) -> Text? { term.titles.get(try mark.event())
 // The text is the handout, with its plan laid out if it has one, and its marks filled in.
 pub spec fn is_dated(course: Course, term: Term, handout: Handout, text: [u8]) -> Bool {
   if course.plan is some(plan) and plan.place.file == handout.name {
-    is_filled(term, layout.lay_out(plan, term), text)
+    is_filled(term, layout.lay_out(course, plan, term), text)
   } else {
     is_filled(term, handout.pieces, text)
   }

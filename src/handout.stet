@@ -56,6 +56,7 @@ pub data Mark {
   timing: Timing,
   assigned: Phrase? = none,  // when the work for a deadline starts
   display: Display? = none,
+  spelling: Text = "",  // a deadline's name, as its definition writes it
 }
 
 // The name that this mark defines or mentions, unless it's a date with no name.
@@ -224,7 +225,16 @@ fn parse_head(head: Str, place: Place) -> Mark {
     place,
     defines: name,
     timing: Timing { phrase: grammar.parse_phrase(definition), is_deadline },
+    spelling: if is_deadline { after_deadline(label) } else { "" },
   }
+}
+
+// A line break in a name would split a row of a table, so its words are joined by spaces.
+fn after_deadline(label: Str) -> Text {
+  words = unicode.words(label)
+  at = words.find_where(word => unicode.name_key(word) == "deadline")
+    else panic("a deadline's label has that word")
+  words[at + 1..].join(" ")
 }
 
 // The first run of letters, as "week" is in "**week**~3".

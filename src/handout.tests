@@ -20,6 +20,7 @@ test "reads each part of a mark, even across lines" {
     },
     assigned: grammar.parse_phrase("fourth meeting"),
     display: :date(:short),
+    spelling: "First Draft",
   }
 
   expect parse("a", text).pieces == [:prose("Due\n"), :mark(mark), :prose(".")]

@@ -51,3 +51,22 @@ test "an off row is for each usual class day that's lost, with the first title t
     "",
   ]
 }
+
+test "a deadline is in the last row by its date that lists any, or else in the first" {
+  rows = `{{lesson: a}}a;{{lesson: b}}b {{this due}};{{lesson: c}}c;{{lesson: d}}d {{this due}};`
+    + `{{lesson: e}}e;{{lesson: dropped, optional}}{{this due}}{{spare row}}{{this due}}`
+  work = `{{deadline z = 9 days after e}} {{deadline y = c}} {{deadline x = a}} {{party = d}}`
+    + `{{deadline w = d}} {{deadline v = Sunday of week 2, later if closed}}`
+  expect outcome_of([rows + `{{end plan}}`, work])[0]
+    == "a;b x (Jan 11), y (Jan 20);c;d w (Jan 25), v (Jan 25), z (Feb 5);e;"
+}
+
+test "a deadline is listed as its definition spells it, on one line" {
+  (label, spelled) = each(
+    ("deadline UX Report", "UX Report"),
+    ("The DEADLINE\u{a0}The  Big\r\n Exposé ", "The Big Exposé"),
+    ("deadline Deadline for the draft", "Deadline for the draft"),
+  )
+  plan = `{{lesson: a}}{{this due}}{{spare row}}{{end plan}}`
+  expect outcome_of([plan, `{{` + label + `= a}}`])[0] == "{spelled} (Jan 11)"
+}

@@ -461,6 +461,64 @@ fn with_plan(rows: [Text], scene: fn()) {
   })
 }
 
+test "lays out the plan, with its holidays and what's due" with scenarios {
+  rows: List<Text> = [
+    `#|Date|Topic|Due`,
+    `{{lesson: demos = the last meeting}}{{this number}}|{{this day, short}}|Demos|{{this due}}`,
+    `{{lesson: sketching}}{{this number}}|{{this day, short}}|Sketching|{{this due}}`,
+    `{{lesson: interviews}}{{this number}}|{{this day, short}}|Interviews|{{this due}}`,
+    `{{lesson: guest = meeting 2}}{{this number}}|{{this day, short}}|Guest|{{this due}}`,
+    `{{spare row}}{{this number}}|{{this day, short}}|Studio|{{this due}}`,
+    `{{off row}}{{this number}}|{{this day, short}}|{{this title}}|{{this due}}`,
+    `{{end plan}}Bring a pencil.`,
+    "",
+  ]
+  work: List<Text> = [
+    `Quiz: {{deadline quiz = the Friday after the interviews}}`,
+    `Report: {{deadline UX Report = a week after sketching, later if closed}}`,
+    `Notes: {{deadline notes = interviews}}`,
+    `Survey: {{deadline survey = 3 days before sketching}}`,
+  ]
+  with_plan(rows, () => {
+    write_file("in/work.md", work.join("\n"))
+    expected = """
+      Schedule:
+        Friday, January 8      survey due     work.md:4
+        Monday, January 11     sketching      plan.md:3
+        Wednesday, January 13  guest          plan.md:5
+        Tuesday, January 19    ux report due  work.md:2  moved from Monday, January 18
+        Wednesday, January 20  interviews     plan.md:4
+        Wednesday, January 20  notes due      work.md:3
+        Friday, January 22     quiz due       work.md:1
+        Wednesday, January 27  demos          plan.md:2
+
+      Spare meetings:
+        Monday, January 25
+
+      Pile-ups:
+        January 19–22: ux report (Jan 19), notes (Jan 20), quiz (Jan 22)
+
+      Worth a look:
+        work.md:4: survey is due Friday, January 8, outside the term
+
+      Wrote 2 files to out
+
+      """
+    expect run_command("in -c spring.txt -o out") == CommandResult { stdout: expected }
+    expect read_file("out/plan.md") == """
+      #|Date|Topic|Due
+      1|Jan 11|Sketching|survey (Jan 8)
+      2|Jan 13|Guest|
+      |Jan 18|MLK Day|UX Report (Jan 19)
+      3|Jan 20|Interviews|notes (Jan 20), quiz (Jan 22)
+      4|Jan 25|Studio|
+      5|Jan 27|Demos|
+      Bring a pencil.
+
+      """
+  })
+}
+
 test "a lesson that's held to a holiday is a mistake" with scenarios {
   rows: List<Text> = [
     `{{lesson: sketching}}{{this day}}: Sketching`,

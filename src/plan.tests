@@ -24,7 +24,7 @@ test "a plan ends once, in its own handout" {
 }
 
 test "a \"this\" mark is a mistake outside a row" {
-  mark = each(`{{this day}}`, `{{this number}}`)
+  mark = each(`{{this day}}`, `{{this number}}`, `{{this due}}`)
   plan = `{{spare row}}{{end plan}}`
   expect outcome_of([each(copy mark, mark + plan, plan + mark)])
     == ["1:1: this mark only works in a row of the plan"]

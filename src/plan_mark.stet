@@ -14,7 +14,7 @@ pub type RowKind = lesson(Text, Pace) | spare | off
 pub type Pace = held(Mark) | flowing | optional
 
 // What a mark that begins with "this" says about its row.
-pub type Field = day(Style) | number | title
+pub type Field = day(Style) | number | title | due
 
 // Returns none if this is an ordinary mark. `clauses` is all that follows its first comma.
 pub fn parse(head: Str, clauses: Str?, place: Place) -> PlanMark? {
@@ -58,5 +58,6 @@ table fixed_mark(words: Str) -> PlanMark? {
   "this day"    => :field(:day(:natural))
   "this number" => :field(:number)
   "this title"  => :field(:title)
+  "this due"    => :field(:due)
   else          => none
 }

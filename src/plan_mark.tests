@@ -7,6 +7,7 @@ test "only \"this day\" takes a clause, and only a date style" {
     "end plan,",
     "this number, short",
     "this title, title",
+    "this due, long",
   )
   expect outcome_of([`{{` + mark + `}}`]) == ["1:1: this mark can't have a clause"]
 
@@ -16,7 +17,8 @@ test "only \"this day\" takes a clause, and only a date style" {
 }
 
 test "the plan's marks can't be names, in a handout or the calendar" {
-  name = each("spare row", "off row", "end plan", "this day", "this number", "this title")
+  name =
+    each("spare row", "off row", "end plan", "this day", "this number", "this title", "this due")
   message = "\"{name}\" can't be a name, as it means something else in a mark"
   expect outcome_of([`{{The ` + name + ` = meeting 1}}`]) == ["1:1: {message}"]
   expect outcome_of([`{{lesson: ` + name + ` = meeting 1}}`]) == ["1:1: {message}"]
