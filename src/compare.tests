@@ -1,5 +1,5 @@
 import ./draw
-import ./helpers { course_of, spring_text, term_of }
+import ./helpers { course_of, on, spring_text, term_of }
 import ./model_report
 
 // The same term without its holidays.
@@ -119,4 +119,42 @@ test "the drawn courses often have something to report" {
   expect drawn.count(((now, was)) => not model_report.less_time(now, was).is_empty()) >= 20
   expect drawn.count(((now, was)) => not model_report.not_compared(now, was).is_empty()) >= 20
   expect drawn.count(((now, _)) => not model_report.piles(now, 2, 3).is_empty()) >= 20
+}
+
+const lessons =
+  `{{lesson: a}}{{lesson: b}}{{lesson: c, optional}}{{lesson: guest = Monday of week 3}}`
+    + `{{spare row}}{{end plan}}{{deadline x = 7 days after b}}{{deadline y = day after guest}}`
+    + `{{deadline z = 4 days after guest, assigned c}}`
+
+fn time_since(old_calendar: Str) -> WorkingTime {
+  course = course_of([lessons])
+  working_time(course, term_of(course, old_calendar), term_of(course, spring_text))
+}
+
+test "work starts at the flowing lesson that it's counted from" {
+  expect time_since(previous_text).shorter == [
+    "x: 4 working days after b (Jan 13), down from 5",
+    "z: 7 working days after c (Jan 20), down from 9",
+  ]
+}
+
+test "if the lessons didn't fit last term, only the held ones had dates" {
+  too_few = "term: 2027-01-11 to 2027-01-25\nmeets: Monday\nno class: 2027-01-18"
+  off_day = "term: 2027-01-11 to 2027-04-30\nmeets: Tuesday, Thursday"
+  expect time_since(each(too_few, off_day)) == WorkingTime { not_compared: ["x", "z"] }
+}
+
+test "a lesson that was dropped last term had no date" {
+  expect time_since("term: 2027-01-11 to 2027-01-25\nmeets: Monday").not_compared == ["z"]
+}
+
+test "meetings that were left over last term don't matter" {
+  course = course_of([`{{lesson: a}}{{end plan}}`])
+  expect term_of(course, previous_text).dates.get("a") == on("2027-01-11")
+}
+
+test "a flowing lesson whose name the previous calendar has keeps its turn, but has that date" {
+  dates = term_of(course_of([lessons]), "{previous_text}\nperiod b: 2027-01-14").dates
+  expect dates.get("b") == on("2027-01-14") and dates.get("x") == on("2027-01-21")
+  expect dates.get("c") == on("2027-01-18")
 }

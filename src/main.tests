@@ -621,6 +621,53 @@ test "says how many too few meetings there are, if dropping can't suffice" with 
   })
 }
 
+test "compares with the lessons as the previous calendar places them" with scenarios {
+  rows: List<Text> = [
+    `{{lesson: sketching}}{{this day}}: Sketching`,
+    `{{lesson: history, optional}}{{this day}}: History`,
+    `{{lesson: interviews}}{{this day}}: Interviews`,
+    `{{lesson: models}}{{this day}}: Models`,
+    `{{lesson: testing}}{{this day}}: Testing`,
+    `{{lesson: demos = the last meeting}}{{this day}}: Demos`,
+    `{{end plan}}`,
+  ]
+  work: List<Text> = [
+    `Brief: {{deadline brief = Friday of week 1}}`,
+    `Notes: {{deadline notes = interviews}}`,
+    `Prototype: {{deadline prototype = testing, assigned sketching}}`,
+  ]
+  with_plan(rows, () => {
+    write_file("fall.txt", "term: 2026-09-01 to 2026-09-17\nmeets: Tuesday, Thursday\n")
+    write_file("in/work.md", work.join("\n"))
+    expected = """
+      Schedule:
+        Monday, January 11     sketching      plan.md:1
+        Wednesday, January 13  interviews     plan.md:3
+        Wednesday, January 13  notes due      work.md:2
+        Friday, January 15     brief due      work.md:1
+        Wednesday, January 20  models         plan.md:4
+        Monday, January 25     testing        plan.md:5
+        Monday, January 25     prototype due  work.md:3
+        Wednesday, January 27  demos          plan.md:6
+
+      Dropped lessons:
+        history
+
+      Pile-ups:
+        January 13–15: notes (Jan 13), brief (Jan 15)
+
+      Changes of order:
+        brief (Jan 15) is now after notes (Jan 13), and was before it
+
+      Less working time:
+        brief: 2 working days after notes (Jan 13), down from 3
+        prototype: 9 working days after sketching (Jan 11), down from 10
+
+      """
+    expect run_command("in -c spring.txt -p fall.txt") == CommandResult { stdout: expected }
+  })
+}
+
 // The lines under a heading of the report.
 fn section(report: Str, title: Str) -> List<Text> {
   rest = report.cut_text("\n{title}:\n").1 else ""
