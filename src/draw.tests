@@ -1,7 +1,7 @@
 // Draws calendars and courses for the model from a seed. Drawn straight from their types, nearly
 // all courses would be circular, and nearly all calendars refused.
 import random { Rng }
-import ./model { Base, Event, Model, Move, Run, Semester, Unit, Weekend, When, Words }
+import ./model { Base, Event, Model, Move, Row, Run, Semester, Unit, Weekend, When, Words }
 
 // A course on a spring calendar, and the same course on the fall one before it.
 pub fn two_terms(seed: u64) -> (Model, Model) {
@@ -20,6 +20,37 @@ pub fn mended_terms(seed: u64) -> (Model, Model) {
   (spring, fall) = two_terms(seed)
   mended = spring.mended()
   (mended, Model { ..fall, events: mended.events })
+}
+
+// A mended course with a plan of about as many lessons as spring has meetings. It may not fit.
+pub fn planned_terms(seed: u64) -> (Model, Model) {
+  (spring, fall) = two_terms(seed)
+  var rng = random.new(~seed)
+  meetings = spring.semester.all(:meeting, spring.semester.term).size
+  first_id = spring.events.size
+  count = max(meetings - 3, 1) + rng.below(7)
+  var plan =
+    List.filled_by(count, at => lesson(edit rng, first_id + at, first_id + count, meetings))
+  if not one_in(edit rng, 4) { plan.push(:spare) }
+  if not one_in(edit rng, 4) { plan.push(:off) }
+  rng.shuffle(edit plan)
+
+  var events = copy spring.events
+  for edit each in events {
+    if one_in(edit rng, 2) { each.when.base = :event(first_id + rng.below(count)) }
+  }
+
+  mended = Model { ..spring, events, plan }.mended()
+  (mended, Model { ..mended, semester: fall.semester })
+}
+
+fn lesson(edit rng: Rng, id: Int, ids: Int, meetings: Int) -> Row {
+  match rng.below(24) {
+    0 => :held(id, when(edit rng, id, ids))
+    1..=3 => :held(id, When { words: [], base: :meeting(1 + rng.below(meetings + 1)) })
+    4..=12 => :optional(id)
+    else => :flowing(id)
+  }
 }
 
 fn one_in(edit rng: Rng, n: Int) -> Bool { rng.below(n) == 0 }

@@ -4,6 +4,7 @@ import server/scenarios {
 }
 import ./draw
 import ./helpers { escaped, short_term, spring_text }
+import ./model_plan
 import ./model_report
 
 const proposal = `Due {{deadline proposal = Monday of week 2, later if closed}}.`
@@ -705,4 +706,39 @@ test "a generated course gets the model's report and handouts" (seed: u64) with 
     expect read_file("out/a/x.md") == now.filled() and read_file("out/b/x.md") == now.filled()
     expect read_file("in/a/x.md") == handouts[0] and read_file("in/b/x.md") == handouts[1]
   })
+}
+
+test "a generated plan is laid out and compared as the model's is" (seed: u64) with scenarios {
+  (now, was) = draw.planned_terms(seed)
+  scenarios.run(main, autostart: false, () => {
+    write_file("spring", now.semester.text())
+    write_file("fall", was.semester.text())
+    write_file("in/plan.md", model_plan.handout(now))
+    write_file("in/work.md", now.handouts()[1])
+    result = run_command("in -c spring -p fall -o out")
+    if not model_plan.fits(now) {
+      expect result.exit_code == 1 and read_file("out/plan.md") is none
+      return
+    }
+
+    report = result.stdout
+    expect read_file("out/plan.md") == model_plan.laid_out(now)
+    expect read_file("out/work.md") == now.filled()
+    expect section(report, "Dropped lessons") == model_plan.dropped(now)
+    expect section(report, "Spare meetings") == model_plan.spare_meetings(now)
+    expect section(report, "Changes of order") == model_report.order_changes(now, was)
+    expect section(report, "Less working time") == model_report.less_time(now, was)
+    expect section(report, "Not compared, as the previous calendar lacks a date")
+      == model_report.not_compared(now, was)
+  })
+}
+
+test "the drawn plans often fit, with lessons dropped or meetings to spare, and often don't" {
+  drawn = List.filled_by(100, seed => draw.planned_terms(u64(seed)))
+  fitting = drawn.filter(((now, _)) => model_plan.fits(now))
+  expect 30 <= fitting.size <= 80
+  expect fitting.count(((now, _)) => not model_plan.dropped(now).is_empty()) >= 10
+  expect fitting.count(((now, _)) => not model_plan.spare_meetings(now).is_empty()) >= 10
+  expect fitting.count(((_, was)) => was.flow() is none) >= 5
+  expect fitting.count(((now, was)) => not model_report.less_time(now, was).is_empty()) >= 5
 }

@@ -166,7 +166,7 @@ pub type Base = term | recess | finals | meeting(Int) | week(Int) | event(Int)
 // The words are in the order that they're written.
 pub data When { words: List<Words>, base: Base }
 
-fn When.text(self) -> Text {
+pub fn When.text(self) -> Text {
   base = match @base {
     :term => "term"
     :recess => "break"
@@ -198,7 +198,45 @@ pub fn Event.mark(self) -> Text {
   `{{` + inside + `, iso}}`
 }
 
-pub data Model { semester: Semester, events: List<Event> }
+// Lessons are named as events are, and no two of either share an id.
+pub type Row = held(Int, When) | flowing(Int) | optional(Int) | spare | off
+
+pub fn Row.id(self) -> Int? {
+  match self {
+    :held(id, _) | :flowing(id) | :optional(id) => id
+    :spare | :off => none
+  }
+}
+
+pub data Model { semester: Semester, events: List<Event>, plan: List<Row> = [] }
+
+pub fn Model.date_by_id(self, id: Int, waiting: [Int] = []) -> Run? {
+  if @events.first_where(event => event.id == id) is some(event) { return @date(event, waiting) }
+  if waiting.has(id) { return none }
+
+  now_waiting = (copy waiting) + [id]
+  row = try @plan.first_where(each => each.id() == id)
+  if row is :held(_, when) { return @find(when, now_waiting) }
+  one_day(try (try @flow(now_waiting)).get(id))
+}
+
+// The day of each flowing lesson that isn't dropped, or none if the lessons don't fit.
+pub fn Model.flow(self, waiting: [Int] = []) -> Map<Int, Int>? {
+  var free = @semester.all(:meeting, @semester.term)
+  for row in @plan {
+    :held(id, _) = row else continue
+    run = try @date_by_id(id, waiting)
+    _ = free.remove(try free.find_where(day => one_day(day) == run))
+  }
+
+  var flowing = @plan.filter(row => row is :flowing(_) | :optional(_))
+  while flowing.size > free.size {
+    _ = flowing.remove(try flowing.find_last_where(row => row is :optional(_)))
+  }
+
+  ids = flowing.filter_map(row => row.id())
+  Map.of_pairs(List.filled_by(ids.size, at => (ids[at], free[at])))
+}
 
 // `waiting` has the events whose dates are being worked out, to notice going around a circle.
 pub fn Model.find(self, when: When, waiting: [Int] = []) -> Run? {
@@ -208,7 +246,7 @@ pub fn Model.find(self, when: When, waiting: [Int] = []) -> Run? {
     :finals => try @semester.finals
     :meeting(n) => one_day(try @semester.all(:meeting, @semester.term).get(n - 1))
     :week(n) => try @semester.weeks(@semester.term).get(n - 1)
-    :event(id) => try @date(try @events.first_where(event => event.id == id), waiting)
+    :event(id) => try @date_by_id(id, waiting)
   }
 
   for words in when.words.reversed() { run = try @semester.apply(words, run) }

@@ -2,7 +2,7 @@
 import time
 import ./model { Event, Model, Run, Semester, When, Words, date_of }
 
-fn short(day: Int) -> Text {
+pub fn short(day: Int) -> Text {
   date = date_of(day)
   "{time.month_names[date.month - 1].first_bytes(3)} {date.day}"
 }
@@ -68,10 +68,9 @@ fn start_of(now: Model, was: Model, due: Due) -> Start? {
   }
 
   if due.event.when.base is :event(id) {
-    anchor = try now.events.first_where(event => event.id == id)
-    day = (try was.date(anchor)).last
+    day = (try was.date_by_id(id)).last
     if day < due.was {
-      return Start { was: day, now: (try now.date(anchor)).last, event: id }
+      return Start { was: day, now: (try now.date_by_id(id)).last, event: id }
     }
   }
 
@@ -143,7 +142,7 @@ pub fn calendar_slips(semester: Semester, file: Str) -> List<Text> {
   far + idle
 }
 
-fn natural(day: Int) -> Text {
+pub fn natural(day: Int) -> Text {
   weekdays = ["Monday", "Tuesday", "Wednesday", "Thursday", "Friday", "Saturday", "Sunday"]
   date = date_of(day)
   "{weekdays[day.floor_mod(7)]}, {time.month_names[date.month - 1]} {date.day}"
