@@ -20,6 +20,7 @@ pub type Field = day(Style) | number | title | due
 pub fn parse(head: Str, clauses: Str?, place: Place) -> PlanMark? {
   if after_lesson_label(head) is some(text) { return :row(parse_lesson(text, clauses, place)) }
 
+  if head.has('=') { return none }  // This saves reading a definition's words twice.
   mark = try fixed_mark(grammar.words_of(head).join(" "))
   clause = grammar.words_of(clauses else return mark).join(" ")
   if mark is not :field(:day(_)) { fail Unreadable { message: "this mark can't have a clause" } }
