@@ -51,7 +51,8 @@ fn fill_handout(course: Course, term: Term, handout: Handout, edit mistakes: Lis
     else return fill_pieces(course, term, handout.pieces, edit mistakes)
 
   // Each mark is tried once first, however many times its row is written.
-  marks = handout.marks_in_use(term.placement.dropped).map(mark => Piece.mark(mark))
+  marks = course.held_lessons().map(name => Piece.mark(course.definition(name)))
+    + handout.marks_in_use(term.placement.dropped).map(mark => Piece.mark(mark))
   _ = fill_pieces(course, term, marks, edit mistakes)
   if not mistakes.is_empty() { return "" }
 

@@ -17,10 +17,16 @@ pub data Handout {
 
 pub type Piece = prose(Text) | mark(Mark) | plan_mark(PlanMark, Place) | unreadable(Remark)
 
-// An ordinary mark, or the one that holds a lesson to its date.
-pub fn Piece.date_mark(self) -> read Mark? {
+// An ordinary mark, or one that defines a held lesson as its row mark does, and shows nothing.
+pub fn Piece.date_mark(self) -> Mark? {
   match self {
-    :mark(mark) | :plan_mark(:row(:lesson(_, :held(mark))), _) => mark
+    :mark(mark) => mark
+    :plan_mark(:row(:lesson(name, :held(phrase))), place) => Mark {
+      place,
+      defines: name,
+      timing: Timing { phrase },
+      display: :hidden,
+    }
     else => none
   }
 }
@@ -34,7 +40,7 @@ pub fn Piece.definition(self) -> (Text, Place)? {
   }
 }
 
-// The marks that need a date, which are all but those in the rows of dropped lessons.
+// The ordinary marks that need a date, which are all but those in the rows of dropped lessons.
 pub fn Handout.marks_in_use(self, dropped: Set<Text>) -> List<read Mark> {
   var marks = List<read Mark>(), is_dropped = false
   for piece in @pieces {
@@ -44,7 +50,7 @@ pub fn Handout.marks_in_use(self, dropped: Set<Text>) -> List<read Mark> {
       else => {}
     }
 
-    if not is_dropped and piece.date_mark() is some(mark) { marks.push(mark) }
+    if not is_dropped and piece is :mark(mark) { marks.push(mark) }
   }
 
   marks
@@ -187,7 +193,7 @@ spec fn lacks_pair(text: [u8], brace: u8) -> Bool {
 
 fn parse_piece(inside: Str, place: Place) -> Piece {
   (head, clauses) = inside.cut(',')
-  if plan_mark.parse(head, clauses, place) is some(mark) { return :plan_mark(mark, place) }
+  if plan_mark.parse(head, clauses) is some(mark) { return :plan_mark(mark, place) }
   :mark(parse_mark(head, clauses, place))
 }
 

@@ -1,24 +1,21 @@
 // Reads the marks that lay out the class-by-class plan.
 import ./grammar { Unreadable }
-import ./handout { Mark }
-import ./remark { Place }
-import ./timing { Timing }
+import ./phrase { Phrase }
 import ./wording { Style }
 
 pub type PlanMark = row(RowKind) | end | field(Field)
 
 pub type RowKind = lesson(Text, Pace) | spare | off
 
-// How a lesson gets its date. A held one's mark defines it as any event's does, and shows nothing.
-// An optional one flows too, unless it's dropped.
-pub type Pace = held(Mark) | flowing | optional
+// How a lesson gets its date. An optional one flows too, unless it's dropped.
+pub type Pace = held(Phrase) | flowing | optional
 
 // What a mark that begins with "this" says about its row.
 pub type Field = day(Style) | number | title | due
 
 // Returns none if this is an ordinary mark. `clauses` is all that follows its first comma.
-pub fn parse(head: Str, clauses: Str?, place: Place) -> PlanMark? {
-  if after_lesson_label(head) is some(text) { return :row(parse_lesson(text, clauses, place)) }
+pub fn parse(head: Str, clauses: Str?) -> PlanMark? {
+  if after_lesson_label(head) is some(text) { return :row(parse_lesson(text, clauses)) }
 
   if head.has('=') { return none }  // This saves reading a definition's words twice.
   mark = try fixed_mark(grammar.words_of(head).join(" "))
@@ -40,7 +37,7 @@ fn after_lesson_label(text: Str) -> Str? {
   if grammar.words_of(label) is ["lesson"] { rest } else { none }
 }
 
-fn parse_lesson(text: Str, clauses: Str?, place: Place) -> RowKind {
+fn parse_lesson(text: Str, clauses: Str?) -> RowKind {
   (label, date) = text.cut('=')
   name = grammar.parse_name(label)
   if clauses is some(clause) {
@@ -48,8 +45,7 @@ fn parse_lesson(text: Str, clauses: Str?, place: Place) -> RowKind {
     fail Unreadable { message: `a lesson can have a date, or say "optional", but nothing more` }
   }
 
-  phrase = grammar.parse_phrase(date else return :lesson(name, :flowing))
-  :lesson(name, :held(Mark { place, defines: name, timing: Timing { phrase }, display: :hidden }))
+  :lesson(name, if date is some(phrase) { :held(grammar.parse_phrase(phrase)) } else { :flowing })
 }
 
 table fixed_mark(words: Str) -> PlanMark? {
