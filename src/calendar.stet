@@ -74,8 +74,18 @@ pub fn Calendar.is_a(self, kind: Kind, day: Int) -> Bool {
 }
 
 pub fn Calendar.meetings(self) -> List<Day> {
+  claim every day: Day { result.has(day) == @is_a(:meeting, day) }
+  claim every j in 0..result.size {
+    every i in 0..j { result[i] < result[j] }
+  }
+
   var found = List<Day>()
   for day in @term.first..@term.last + 1 {
+    invariant every other: Day { found.has(other) == (other < day and @is_a(:meeting, other)) }
+    invariant every j in 0..found.size {
+      every i in 0..j { found[i] < found[j] }
+    }
+
     if @is_a(:meeting, day) { found.push(day) }
   }
 

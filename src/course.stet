@@ -2,32 +2,52 @@
 import ./handout { Handout, Mark, Piece }
 import ./plan { Plan }
 import ./remark { Place, Remark }
+import ./timing { Timing }
 
-pub data Course {
-  handouts: List<Handout>,
-  events: Map<Text, Place>,      // where each is defined, in the order that they are
-  definitions: Map<Text, Mark>,  // for every event but a flowing lesson, whose mark gives no date
-  plan: Plan?,
+pub type Course {
+  pub readonly handouts: List<Handout>,
+  pub readonly events: Map<Text, Place>,      // where each is defined, in the order that they are
+  pub readonly definitions: Map<Text, Mark>,  // a flowing lesson has none
+  pub readonly plan: Plan?,
 }
+  claim every name, _ in @definitions { @events.has(name) }
+
+  // Each lesson is an event, and only a held one has a date of its own.
+  claim if @plan is some(plan) {
+    every name, lesson in plan.lessons {
+      @events.has(name)
+        and if lesson.pace is :held(phrase) {
+          @definitions.get(name)?.timing == Timing { phrase }
+        } else {
+          not @definitions.has(name)
+        }
+    }
+  }
 
 pub fn Course.new(take handouts: List<Handout>) -> Course {
   claim if succeeds { identical(result.handouts, old handouts) }
 
+  claim if succeeds and result.plan is some(found) {
+    any each in result.handouts { plan.is_split_from(found, each.pieces) }
+  }
+
   // Each definition is used, so no handout can give an event a meaning of its own.
   claim if succeeds {
-    every each in result.handouts { are_defined(each.pieces, result.definitions) }
+    every each in result.handouts { are_defined(each.pieces, result.events, result.definitions) }
   }
 
   var events = Map<Text, Place>(), definitions = Map<Text, Mark>(), mistakes = List<Remark>()
   for done, each in handouts {
+    invariant every name, _ in definitions { events.has(name) }
     invariant if mistakes.is_empty() {
-      every earlier in handouts[..done] { are_defined(earlier.pieces, definitions) }
+      every earlier in handouts[..done] { are_defined(earlier.pieces, events, definitions) }
     }
 
     for at, piece in each.pieces {
+      invariant every name, _ in definitions { events.has(name) }
       invariant if mistakes.is_empty() {
-        are_defined(each.pieces[..at], definitions)
-          and every earlier in handouts[..done] { are_defined(earlier.pieces, definitions) }
+        are_defined(each.pieces[..at], events, definitions)
+          and every earlier in handouts[..done] { are_defined(earlier.pieces, events, definitions) }
       }
 
       if piece is :unreadable(mistake) { mistakes.push(mistake) }
@@ -45,10 +65,14 @@ pub fn Course.new(take handouts: List<Handout>) -> Course {
   Course { plan: plan.find(handouts), handouts, events, definitions }
 }
 
-spec fn are_defined(pieces: [Piece], definitions: Map<Text, Mark>) -> Bool {
+spec fn are_defined(
+  pieces: [Piece],
+  events: Map<Text, Place>,
+  definitions: Map<Text, Mark>,
+) -> Bool {
   every piece in pieces {
-    if piece.date_mark() is some(mark) and mark.defines is some(name) {
-      definitions.get(name) == mark
+    if piece.definition() is some((name, _)) {
+      events.has(name) and definitions.get(name) == piece.date_mark()
     }
   }
 }
@@ -66,6 +90,10 @@ pub fn Course.plan_in(self, file: Str) -> read Plan? {
 }
 
 pub fn Course.held_lessons(self) -> List<Text> {
+  claim every name: Text {
+    result.has(name) == (@plan?.lessons.get(name)?.pace is some(:held(_)))
+  }
+
   plan = @plan else return []
   plan.lessons.filter_map((name, lesson) => if lesson.pace is :held(_) { some(name) } else { none })
 }

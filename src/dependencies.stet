@@ -142,7 +142,7 @@ pub spec fn is_in_order(events: Events, order: Set<Text>, circles: [Circle]) -> 
 }
 
 // Each of these events depends on one of them, so they form a circle or lead into one.
-pub spec fn is_circular(events: Events, names: Set<Text>) -> Bool {
+pub spec fn is_circular(events: Events, names: [Text]) -> Bool {
   every name in names {
     any other in names { depends_on(events, name, other) }
   }
@@ -150,7 +150,7 @@ pub spec fn is_circular(events: Events, names: Set<Text>) -> Bool {
 
 // Every circle is one of these, or shares an event with one of them.
 pub spec fn misses_no_circle(events: Events, circles: [Circle]) -> Bool {
-  every names: Set<Text> {
+  every names: List<Text> {
     if is_circular(events, names) and every name in names { not is_named(circles, name) } {
       every name: Text { not names.has(name) }
     }
@@ -164,9 +164,19 @@ pub proof fn circles_are_closed(events: Events, circles: [Circle], name: Text) {
   claim any other: Text { depends_on(events, name, other) and is_named(circles, other) }
 }
 
+pub proof fn circle_is_circular(events: Events, circle: [Text]) {
+  require is_circle(events, circle)
+  claim is_circular(events, circle)
+
+  prove every at in 0..circle.size - 1 { depends_on(events, circle[at], circle[at + 1]) }
+  prove every name in circle {
+    any at in 0..circle.size - 1 { circle[at] == name }
+  }
+}
+
 // No circle has got into the order without one of its events being named.
 spec fn holds_no_other_circle(events: Events, order: Set<Text>, circles: [Circle]) -> Bool {
-  every names: Set<Text> {
+  every names: List<Text> {
     if is_circular(events, names) and every name in names { not is_named(circles, name) } {
       every name in names { not order.has(name) }
     }

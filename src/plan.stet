@@ -16,6 +16,10 @@ pub data Lesson { place: Place, pace: Pace, row: List<Piece> }
 
 // Returns none if the course has no plan.
 pub fn find(handouts: [Handout]) -> Plan? {
+  claim if succeeds and result is some(found) {
+    any each in handouts { is_split_from(found, each.pieces) }
+  }
+
   check_shape(handouts)
   for each in handouts {
     if split(each.pieces) is some(plan) { return plan }
@@ -25,11 +29,16 @@ pub fn find(handouts: [Handout]) -> Plan? {
 }
 
 fn split(pieces: [Piece]) -> Plan? {
+  claim if result is some(found) { is_split_from(found, pieces) }
+
   start = try pieces.find_where(piece => is_boundary(piece))
   end = try pieces.find_last_where(piece => is_boundary(piece))
   :plan_mark(_, place) = pieces[start] else panic("a boundary is one of the plan's marks")
   var plan = Plan { place, before: pieces[..start], after: pieces[end + 1..] }
   for at, piece in pieces {
+    invariant plan.before == pieces[..start] and plan.after == pieces[end + 1..]
+    invariant has_rows_from(plan, pieces) and has_each_row(plan, pieces[..at])
+
     :plan_mark(:row(kind), row_place) = piece else continue
     row = first_row(pieces[at + 1..])
     match kind {
@@ -43,10 +52,51 @@ fn split(pieces: [Piece]) -> Plan? {
 }
 
 fn first_row(pieces: [Piece]) -> List<Piece> {
+  claim is_first_row(pieces, result)
+
   pieces[..pieces.find_where(piece => is_boundary(piece)) else panic("a plan has an end")]
 }
 
 fn is_boundary(piece: Piece) -> Bool { piece is :plan_mark(:row(_) | :end, _) }
+
+// The plan has what's before its first mark and after its last, and the rows between as written.
+pub spec fn is_split_from(plan: Plan, pieces: [Piece]) -> Bool {
+  start = pieces.find_where(piece => piece is :plan_mark(:row(_) | :end, _)) else return false
+  end = pieces.find_last_where(piece => piece is :plan_mark(:row(_) | :end, _)) else return false
+  plan.before == pieces[..start]
+    and plan.after == pieces[end + 1..]
+    and has_rows_from(plan, pieces)
+    and has_each_row(plan, pieces)
+}
+
+spec fn has_rows_from(plan: Plan, pieces: [Piece]) -> Bool {
+  (every name, lesson in plan.lessons { is_row(pieces, :lesson(name, lesson.pace), lesson.row) })
+    and (plan.spare is not some(spare) or is_row(pieces, :spare, spare))
+    and (plan.off is not some(off) or is_row(pieces, :off, off))
+}
+
+spec fn has_each_row(plan: Plan, pieces: [Piece]) -> Bool {
+  every piece in pieces {
+    match piece {
+      :plan_mark(:row(:lesson(name, _)), _) => plan.lessons.has(name)
+      :plan_mark(:row(:spare), _) => plan.spare is not none
+      :plan_mark(:row(:off), _) => plan.off is not none
+      else => true
+    }
+  }
+}
+
+// The row is all that lies between a mark of this kind and the next row mark or the end.
+spec fn is_row(pieces: [Piece], kind: RowKind, row: [Piece]) -> Bool {
+  any at, piece in pieces {
+    piece is :plan_mark(:row(found), _) and found == kind and is_first_row(pieces[at + 1..], row)
+  }
+}
+
+spec fn is_first_row(pieces: [Piece], row: [Piece]) -> Bool {
+  pieces.find_where(piece => piece is :plan_mark(:row(_) | :end, _)) is some(end)
+    and row == pieces[..end]
+}
 
 // What the marks so far have said of the plan.
 type Shape {

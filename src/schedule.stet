@@ -1,5 +1,6 @@
 // Gives dates to named events that depend on one another.
 import ./calendar { Calendar }
+import ./days { Day, Span }
 import ./dependencies {
   Circle, Events, depends_on, is_circle, is_circular, is_named, misses_no_circle,
 }
@@ -8,24 +9,10 @@ import ./timing { Dates }
 
 // Returns the dates that are known already, and that of each timed event that can have one.
 pub fn resolve(calendar: Calendar, known: Dates, events: Events) -> Dates {
-  proved require no_circle_is_dated(events, known)
+  proved require no_circle_is_dated(events, known) and are_as_defined(calendar, events, known)
   claim every name, span in known { result.get(name) == span }
   claim every name, _ in result { known.has(name) or events.get(name) is some(:timed(_)) }
-
-  // Each date is what its definition gives, from the final dates of what it depends on.
-  claim every name, event in events {
-    if event is :timed(timing) and not known.has(name) and result.get(name) is some(date) {
-      timing.outcome(calendar, result) == some(Outcome.dated(date))
-    }
-  }
-
-  // No event goes without a date if its definition gives one.
-  claim every name, event in events {
-    if event is :timed(timing) and timing.outcome(calendar, result) is some(:dated(_)) {
-      result.has(name)
-    }
-  }
-
+  claim are_as_defined(calendar, events, result) and miss_no_date(calendar, events, result)
   claim no_circle_is_dated(events, result)
 
   var dates = copy known
@@ -40,15 +27,16 @@ pub fn resolve(calendar: Calendar, known: Dates, events: Events) -> Dates {
     dependencies.circles_are_closed(events, sorted.circles, name)
   }
 
+  prove every circle in sorted.circles {
+    every name in circle { not known.has(name) }
+  } by {
+    dependencies.circle_is_circular(events, circle)
+  }
+
   for at in 0..sorted.order.size {
     invariant every name, span in known { dates.get(name) == span }
     invariant every name, _ in dates { known.has(name) or events.get(name) is some(:timed(_)) }
-    invariant every name, event in events {
-      if event is :timed(timing) and not known.has(name) and dates.get(name) is some(date) {
-        timing.outcome(calendar, dates) == some(Outcome.dated(date))
-      }
-    }
-
+    invariant are_as_defined(calendar, events, dates)
     invariant no_circle_is_dated(events, dates)
     invariant every name, _ in dates { not is_named(sorted.circles, name) }
     invariant every name, event in events {
@@ -61,6 +49,13 @@ pub fn resolve(calendar: Calendar, known: Dates, events: Events) -> Dates {
     }
 
     next = sorted.order.key_at(at)
+    prove every name, event in events {
+      if event is :timed(timing) {
+        depends_on(events, name, timing.phrase.start.anchor)
+          and depends_on(events, name, timing.phrase.end.anchor)
+      }
+    }
+
     if events.get(next) is some(:timed(definition))
         and not dates.has(next)
         and definition.outcome(calendar, dates) is some(:dated(found)) {
@@ -71,8 +66,67 @@ pub fn resolve(calendar: Calendar, known: Dates, events: Events) -> Dates {
   dates
 }
 
+// Gives each lesson its day, unless it has a date already, and then dates what depends on them.
+pub fn resolve_with_lessons(
+  calendar: Calendar,
+  known: Dates,
+  events: Events,
+  lessons: Map<Day, Text>,
+) -> Dates {
+  proved require no_circle_is_dated(events, known) and are_as_defined(calendar, events, known)
+  proved require every _, name in lessons {
+    known.has(name)
+      or (events.get(name) is some(:flowing(held)) and held.all(each => known.has(each)))
+  }
+
+  claim every name, span in known { result.get(name) == span }
+  claim every _, name in lessons { result.has(name) }
+  claim every name, span in result {
+    known.has(name)
+      or events.get(name) is some(:timed(_))
+      or (span.is_one_day() and lessons.get(span.first) == name)
+  }
+
+  claim are_as_defined(calendar, events, result) and miss_no_date(calendar, events, result)
+  claim no_circle_is_dated(events, result)
+
+  var dates = copy known
+  for day, name in lessons {
+    invariant every other, span in known { dates.get(other) == span }
+    invariant every other, span in dates {
+      known.has(other) or (span.is_one_day() and lessons.get(span.first) == other)
+    }
+
+    if not dates.has(name) { dates[name] = Span.of_day(day) }
+  }
+
+  prove every name, _ in dates {
+    known.has(name) or every other: Text { not depends_on(events, name, other) or known.has(other) }
+  }
+
+  resolve(calendar, dates, events)
+}
+
+// Each date is what its definition gives, from the final dates of what it depends on.
+pub spec fn are_as_defined(calendar: Calendar, events: Events, dates: Dates) -> Bool {
+  every name, event in events {
+    if event is :timed(timing) and dates.get(name) is some(date) {
+      timing.outcome(calendar, dates) == some(Outcome.dated(date))
+    }
+  }
+}
+
+// No event goes without a date if its definition gives one.
+pub spec fn miss_no_date(calendar: Calendar, events: Events, dates: Dates) -> Bool {
+  every name, event in events {
+    if event is :timed(timing) and timing.outcome(calendar, dates) is some(:dated(_)) {
+      dates.has(name)
+    }
+  }
+}
+
 pub spec fn no_circle_is_dated(events: Events, dates: Dates) -> Bool {
-  every names: Set<Text> {
+  every names: List<Text> {
     if is_circular(events, names) {
       every name in names { not dates.has(name) }
     }

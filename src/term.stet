@@ -3,9 +3,10 @@ import ./calendar { Calendar }
 import ./calendar_file { CalendarFile, DaysOff }
 import ./course { Course }
 import ./days { Day, Span }
-import ./dependencies { Circle, Events }
+import ./dependencies { Circle, Event, Events }
 import ./phrase { Phrase }
-import ./placement { Placement }
+import ./placement { Placement, is_complete, keeps_held }
+import ./plan { Plan }
 import ./remark { Remark }
 import ./schedule
 import ./timing { Dates, Timing }
@@ -44,6 +45,8 @@ pub fn Term.new(course: Course, source: CalendarFile) -> Term {
     result.conflicts.has(circle_remark(course, circle))
   }
 
+  claim if result.conflicts.is_empty() and course.plan is some(plan) { result.fits(plan) }
+
   var conflicts = List<Remark>()
   for name, place in course.events {
     invariant every other, _ in course.events {
@@ -61,19 +64,12 @@ pub fn Term.new(course: Course, source: CalendarFile) -> Term {
   var dates = schedule.resolve(source.calendar, source.periods, events)
   var placed = Placement {}
   if course.plan is some(plan) {
-    {
-      placed = placement.place(plan, source.calendar, dates)
-      if placed.lack_of_rows(plan) is some(mistake) { conflicts.push(mistake) }
-    } catch misfit {
-      conflicts.append(misfit.remarks)
-    }
+    placed = place_lessons(plan, source.calendar, dates, edit conflicts)
+    dates = schedule.resolve_with_lessons(source.calendar, dates, events, placed.lessons)
+  }
 
-    // Now that the flowing lessons have dates, so can the events that depend on them.
-    for day, name in placed.lessons {
-      if not dates.has(name) { dates[name] = Span.of_day(day) }
-    }
-
-    dates = schedule.resolve(source.calendar, dates, events)
+  prove every name, mark in course.definitions {
+    source.periods.has(name) or events.get(name) == Event.timed(mark.timing)
   }
 
   Term {
@@ -85,6 +81,29 @@ pub fn Term.new(course: Course, source: CalendarFile) -> Term {
     placement: placed,
     conflicts,
   }
+}
+
+// If the lessons don't fit, this places none, and adds the reasons to the conflicts.
+fn place_lessons(
+  plan: Plan,
+  calendar: Calendar,
+  dates: Dates,
+  edit conflicts: List<Remark>,
+) -> Placement {
+  claim (old conflicts).is_prefix_of(conflicts)
+  claim if conflicts.is_empty() or not result.lessons.is_empty() {
+    is_complete(plan, calendar, result) and keeps_held(plan, dates, result.lessons)
+  }
+
+  claim if conflicts.is_empty() { result.spare.is_empty() or plan.spare is not none }
+
+  placed = placement.place(plan, calendar, dates) catch misfit {
+    conflicts.append(misfit.remarks)
+    return Placement {}
+  }
+
+  if placed.lack_of_rows(plan) is some(mistake) { conflicts.push(mistake) }
+  placed
 }
 
 // The events whose names the calendar hasn't taken.
@@ -117,6 +136,14 @@ fn circle_remark(course: Course, circle: Circle) -> Remark {
     place: course.place_of(circle[0]),
     message: "circular definition: {circle.join(" -> ")}",
   }
+}
+
+// Every meeting has a row to write, and a lesson's meeting is the date that its name has.
+pub spec fn Term.fits(self, plan: Plan) -> Bool {
+  is_complete(plan, @calendar, @placement)
+    and (@placement.spare.is_empty() or plan.spare is not none)
+    and (every day, name in @placement.lessons { @dates.get(name) == Span.of_day(day) })
+    and every name in @placement.dropped { not @dates.has(name) }
 }
 
 // Only for a term in which every mark has been found to have a date.
