@@ -67,6 +67,7 @@ fn run(options: Options) -> Report {
       any read_term(marked, calendar) returned term {
         folder == options.handouts.path()
           and calendar == options.calendar.path()
+          and (marked.plan is not some(plan) or term.fits(plan))
           and are_dated_copies(marked, term, originals, dated)
       }
     }
