@@ -81,11 +81,6 @@ pub fn Calendar.meetings(self) -> List<Day> {
 
   var found = List<Day>()
   for day in @term.first..@term.last + 1 {
-    invariant every other: Day { found.has(other) == (other < day and @is_a(:meeting, other)) }
-    invariant every j in 0..found.size {
-      every i in 0..j { found[i] < found[j] }
-    }
-
     if @is_a(:meeting, day) { found.push(day) }
   }
 

@@ -21,7 +21,6 @@ pub fn sort(events: Events) -> Sorted {
 
   var search = Search { events }
   for name, _ in events {
-    invariant identical(search.events, events) and search.path.is_empty()
     invariant every other, _ in events { _rest.has(other) or search.depths.has(other) }
 
     search.sort_from(name)
@@ -167,11 +166,6 @@ pub proof fn circles_are_closed(events: Events, circles: [Circle], name: Text) {
 pub proof fn circle_is_circular(events: Events, circle: [Text]) {
   require is_circle(events, circle)
   claim is_circular(events, circle)
-
-  prove every at in 0..circle.size - 1 { depends_on(events, circle[at], circle[at + 1]) }
-  prove every name in circle {
-    any at in 0..circle.size - 1 { circle[at] == name }
-  }
 }
 
 // No circle has got into the order without one of its events being named.

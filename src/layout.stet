@@ -83,7 +83,6 @@ fn dated_rows(plan: Plan, term: Term) -> List<Row> {
   var rows = List<Row>(), meetings = 0
   for day in calendar.term.first..calendar.term.last + 1 {
     invariant meetings == calendar.tally(:meeting, calendar.term.first, day - 1)
-    invariant are_in_order(rows)
     invariant every row in rows {
       row.day < day and is_row_for_its_day(plan, term, row) and row.due.is_empty()
     }

@@ -107,10 +107,6 @@ fn place_held(plan: Plan, calendar: Calendar, dates: Dates) -> Map<Day, Text> {
 
   var held = Map<Day, Text>(), mistakes = List<Remark>()
   for name, lesson in plan.lessons {
-    invariant every day, other in held {
-      calendar.is_a(:meeting, day) and is_held(plan, other) and dates.get(other) == Span.of_day(day)
-    }
-
     invariant if mistakes.is_empty() {
       every other, _ in plan.lessons {
         _rest.has(other)

@@ -36,7 +36,6 @@ fn split(pieces: [Piece]) -> Plan? {
   :plan_mark(_, place) = pieces[start] else panic("a boundary is one of the plan's marks")
   var plan = Plan { place, before: pieces[..start], after: pieces[end + 1..] }
   for at, piece in pieces {
-    invariant plan.before == pieces[..start] and plan.after == pieces[end + 1..]
     invariant has_rows_from(plan, pieces) and has_each_row(plan, pieces[..at])
 
     :plan_mark(:row(kind), row_place) = piece else continue

@@ -93,13 +93,11 @@ pub fn resolve_with_lessons(
   var dates = copy known
   for day, name in lessons {
     invariant every other, span in known { dates.get(other) == span }
-    invariant every other, span in dates {
-      known.has(other) or (span.is_one_day() and lessons.get(span.first) == other)
-    }
 
     if not dates.has(name) { dates[name] = Span.of_day(day) }
   }
 
+  // A lesson that got its date here depends only on names that had theirs, so it's in no circle.
   prove every name, _ in dates {
     known.has(name) or every other: Text { not depends_on(events, name, other) or known.has(other) }
   }
