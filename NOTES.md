@@ -8,7 +8,7 @@ The spec and the tickets leave these open. Each has the answer that the program 
 - **What if the previous calendar has a flowing lesson's name?** That's its old date, as for any
   event. It still takes its turn in the flow, so no other lesson moves.
 - **Do the marks in a spare or off row need dates in a term that never writes the row?** Yes. Only
-  those in a dropped lesson's row are let off, even from naming something that exists.
+  a dropped lesson's row is let off. A misspelled name there is found in a term that keeps the lesson.
 
 ## Rules that must always hold
 1. A named event has the same date in every handout.
@@ -75,6 +75,8 @@ The spec and the tickets leave these open. Each has the answer that the program 
   no name is defined twice. A mistake in a repeated row is listed once.
 - A held lesson with no date keeps the plan from being laid out. That's said once, and not at each
   flowing lesson's mark.
+- A mark that needs a dropped lesson through another event names that event. The event's own mark
+  names the lesson.
 - "Worth a look" passes over a dropped lesson's row.
 - A calendar's line holds one date or range, and its title can't hold a `"`.
 - An extra class opens a day of the weekend. On a closed date, a canceled one or outside the term,
