@@ -6,6 +6,7 @@ import ./copies { are_dated_copies, check_encodings, dated_copies, handouts_in }
 import ./course { Course }
 import ./files
 import ./fill
+import ./plan
 import ./remark { Mistakes }
 import ./report { Report, schedule_lines }
 import ./review
@@ -67,7 +68,10 @@ fn run(options: Options) -> Report {
       any read_term(marked, calendar) returned term {
         folder == options.handouts.path()
           and calendar == options.calendar.path()
-          and (marked.plan is not some(plan) or term.fits(plan))
+          and identical(marked.handouts, handouts_in(originals))
+          and (marked.plan is not some(found)
+            or (term.fits(found)
+              and any each in marked.handouts { plan.is_split_from(found, each.pieces) }))
           and are_dated_copies(marked, term, originals, dated)
       }
     }
