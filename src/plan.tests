@@ -41,3 +41,24 @@ test "no event is defined in a row that may be left out or repeated" {
   expect outcome_of([row + `{{quiz = meeting 1}}{{end plan}}`])
     == [`1:1: "quiz" can't be defined in a row that may be left out or repeated`]
 }
+
+const marks: List<Text> = [
+  `{{lesson: a}}`,
+  `{{lesson: b = meeting 1}}`,
+  `{{lesson: c, optional}}`,
+  `{{spare row}}`,
+  `{{off row}}`,
+  `{{end plan}}`,
+  `{{this due}}`,
+  `{{deadline d = c}}`,
+]
+
+test "any few of the plan's marks, in one handout or two, are refused or leave no mark" {
+  picked = List.filled_by(4, _ => marks[each(0..marks.size)])
+  for cut in 0..=picked.size {
+    texts: List<Text> = [picked[..cut].join(""), picked[cut..].join("")]
+    found = outcome_of(texts)
+    expect found.all(line => line.starts_with("1:1: ") or line.starts_with("2:1: "))
+      or (found.size == 2 and found.all(text => not text.contains(`{{`)))
+  }
+}
