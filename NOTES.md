@@ -2,13 +2,11 @@
 
 ## Open questions
 The spec and the tickets leave these open. Each has the answer that the program gives today.
-- **What if a held lesson misses the previous calendar's meetings, or shares one?** Then the lessons
-  don't fit there, so the flowing ones have no old dates. The held one keeps the date that its mark
-  gives, and deadlines that are counted from it are compared.
-- **What if the previous calendar has a flowing lesson's name?** That's its old date, as for any
-  event. It still takes its turn in the flow, so no other lesson moves.
-- **Do the marks in a spare or off row need dates in a term that never writes the row?** Yes. Only
-  a dropped lesson's row is let off. A misspelled name there is found in a term that keeps the lesson.
+- **Can a `due` line break a circle?** No. The ticket sets the date "whatever its mark's phrase says",
+  but rule 4 outranks it. So the circle is still reported, and a deadline whose phrase is in it or
+  leads into it gets no date from its line.
+- **Should the mistake for a calendar line of no known kind list `due` among the kinds?** It doesn't,
+  since rule 15 keeps its words as they were. A bad line that begins with "due" has its own message.
 
 ## Rules that must always hold
 1. A named event has the same date in every handout.
@@ -29,6 +27,9 @@ The spec and the tickets leave these open. Each has the answer that the program 
 11. A lesson's row has the date that its name has in every handout.
 12. If any written row has `{{this due}}`, every deadline is listed in exactly one row, with its
     final date.
+13. A deadline that a `due` line sets has the same date everywhere that it's shown.
+14. A `due` line affects only the term whose calendar has it.
+15. Calendars with no `due` line give the answers that they gave before there were such lines.
 
 ## Other rules
 - Names ignore case, spacing and "the". One can't hold the word "to", or read as a phrase like
@@ -54,6 +55,9 @@ The spec and the tickets leave these open. Each has the answer that the program 
 - The event that a deadline is counted from starts its work only if it's a handout's event, and came
   earlier in the previous term. Otherwise each term counts from its own deadline before, or from its
   first day. An earlier deadline that has caught up with this one still counts as the one before.
+- A deadline that a `due` line sets still starts its work at the event in its phrase, if that came
+  before its final date in the previous term. If either term has no date for that event, both count
+  as if it had none.
 - What's compared is today's marks on the previous term's calendar. Old output isn't read.
 - A new tie between two deadlines, or a broken one, is a change of order.
 - Pile-ups that share a deadline are reported as one.
@@ -78,6 +82,21 @@ The spec and the tickets leave these open. Each has the answer that the program 
 - A mark that needs a dropped lesson through another event names that event. The event's own mark
   names the lesson.
 - "Worth a look" passes over a dropped lesson's row.
+- The marks in a spare or off row need dates even in a term that never writes the row. Only a dropped
+  lesson's row is let off, so a misspelled name there is found in a term that keeps the lesson.
+- If a held lesson misses the previous calendar's meetings, or shares one, the lessons don't fit there.
+  It keeps the date that its mark gives, and deadlines that are counted from it are compared.
+- If the previous calendar has a flowing lesson's name, that's its old date. It still takes its turn
+  in the flow, so no other lesson moves.
+- The names in a set deadline's phrase aren't looked up, so a misspelled one is found in a term with
+  no `due` line for it. Its `assigned` date is still needed.
+- A `due` line's name runs to its last colon, so it can hold one. A name that no deadline could have,
+  such as "week 3", is a mistake in either calendar.
+- Of a `due` line and another line with the same name, the later is the mistake.
+- If the previous calendar sets a deadline on a closed day and its mark has no direction, it has no
+  old date, and is listed as not compared.
+- A `due` line's date isn't one of the calendar's named dates, so "Worth a look" still points out a
+  deadline that's set outside them all.
 - A calendar's line holds one date or range, and its title can't hold a `"`.
 - An extra class opens a day of the weekend. On a closed date, a canceled one or outside the term,
   it's a mistake.
