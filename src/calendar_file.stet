@@ -2,6 +2,7 @@
 //
 //     meets: Monday, Wednesday
 //     closed midterm break: 2027-03-08 to 2027-03-12 "Spring Break"
+//     due proposal: 2027-01-29
 import ./calendar { Calendar, covers }
 import ./days { Day, Span, Weekday }
 import ./grammar { Unreadable }
@@ -14,7 +15,11 @@ pub data CalendarFile {
   periods: Map<Text, Span>,
   titles: Map<Text, Text>,
   days_off: DaysOff,
+  due_lines: Map<Text, DueLine>,
 }
+
+// Sets a deadline for this term only. Its name isn't known to be a deadline's yet.
+pub data DueLine { day: Day, place: Place }
 
 // The "closed" and "no class" lines, in the order that they're written.
 pub data DaysOff {
@@ -35,6 +40,7 @@ type Draft {
   extra_classes: List<(Span, Place)> = [],
   periods: Map<Text, Span> = Map(),
   titles: Map<Text, Text> = Map(),
+  due_lines: Map<Text, DueLine> = Map(),
 }
 
 pub fn parse(file: Str, text: Str) -> CalendarFile {
@@ -82,7 +88,13 @@ pub fn parse(file: Str, text: Str) -> CalendarFile {
   }
 
   remark.stop_if_any(mistakes)
-  CalendarFile { calendar, periods: draft.periods, titles: draft.titles, days_off: draft.days_off }
+  CalendarFile {
+    calendar,
+    periods: draft.periods,
+    titles: draft.titles,
+    days_off: draft.days_off,
+    due_lines: draft.due_lines,
+  }
 }
 
 fn meets_throughout(calendar: Calendar, span: Span) -> Bool {
@@ -107,8 +119,11 @@ fn missing_line(file: Str, example: Str) -> remark.Mistakes {
 }
 
 fn Draft.read_line(edit self, line: Str, place: Place) {
-  (label, some(value)) = line.cut(':') else fail unknown_label()
+  (label, after_colon) = line.cut(':')
   words = grammar.words_of(label)
+  if words is ["due", ..] { return @add_due_line(line, place) }
+
+  value = after_colon else fail unknown_label()
   match words {
     ["term"] => @add_period(term_name, value)
     ["meets"] => set_weekdays(edit @meets_on, value, place)
@@ -131,8 +146,28 @@ fn unknown_label() -> Unreadable {
   }
 }
 
-fn Draft.add_period(edit self, name: Str, value: Str) {
+fn Draft.check_is_undated(self, name: Str) {
   if @periods.has(name) { fail Unreadable { message: "\"{name}\" already has dates" } }
+  if @due_lines.get(name) is some(first) {
+    fail Unreadable { message: "\"{name}\" already has dates, at {first.place}" }
+  }
+}
+
+fn Draft.add_due_line(edit self, line: Str, place: Place) {
+  (label, value) = line.cut_last(':')  // A deadline's name may hold a colon.
+  words = grammar.words_of(label)
+  (["due", ..], some(day)) = (words[..], days.parse_day((value else "").trim()))
+    else fail Unreadable {
+      message: `expected a line such as "due proposal: 2027-01-29", with no range or title`,
+    }
+
+  name = grammar.parse_name(words[1..].join(" "))
+  @check_is_undated(name)
+  @due_lines[name] = DueLine { day, place }
+}
+
+fn Draft.add_period(edit self, name: Str, value: Str) {
+  @check_is_undated(name)
   (span, title) = parse_dates(value)
   @periods[name] = span
   if title is some(text) { @titles[name] = text }

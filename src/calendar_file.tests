@@ -98,3 +98,45 @@ test "however days off are listed, none is a meeting unless the calendar is refu
   calendar = parse("cal", text).calendar catch _ { return }
   expect days_off.all(date => not calendar.is_a(:meeting, helpers.day(date)))
 }
+
+test "reads a due line, whose name is like any other but isn't a period's" {
+  file = parse("cal", "{spring_text}\nDue  The Essay: Part 1 : 2027-01-29")
+  expect file.due_lines.keys() == ["essay: part 1"]
+  expect file.due_lines.get("essay: part 1")
+    == DueLine { day: helpers.day("2027-01-29"), place: Place { file: "cal", line: 6 } }
+  expect file.calendar == spring() and file.periods == parse("cal", spring_text).periods
+}
+
+test "a due line has one date, and no title" {
+  line = each(
+    `due essay: 2027-01-29 to 2027-02-01`,
+    `due essay: 2027-01-29 to 2027-01-29`,
+    `due essay: 2027-01-29 "Essay"`,
+    `due essay: 2027-01-29 "Moved: 2027-02-01"`,
+    `due essay: 2027-02-30`,
+    `due essay 2027-01-29`,
+    `due: essay: 2027-01-29`,
+    `due`,
+  )
+  expect mistakes_in("{line}\n{spring_text}")
+    == [`cal:1: expected a line such as "due proposal: 2027-01-29", with no range or title`]
+}
+
+test "a due line needs a name that has no other dates" {
+  text = """
+    period finals: 2027-05-03
+    due the Finals: 2027-05-04
+    due essay: 2027-01-29
+    due Essay: 2027-01-29
+    closed essay: 2027-02-01
+    due: 2027-01-29
+    due term: 2027-01-29
+    """
+  expect mistakes_in(text) == [
+    `cal:2: "finals" already has dates`,
+    `cal:4: "essay" already has dates, at cal:3`,
+    `cal:5: "essay" already has dates, at cal:3`,
+    `cal:6: a name is missing`,
+    `cal:7: "term" can't be a name, as it means something else in a mark`,
+  ]
+}
