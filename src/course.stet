@@ -81,6 +81,10 @@ pub fn Course.definition(self, name: Str) -> read Mark {
   @definitions.get(name) else panic("only a flowing lesson has no definition")
 }
 
+pub fn Course.is_deadline(self, name: Str) -> Bool {
+  @definitions.get(name) is some(mark) and mark.timing.is_deadline
+}
+
 pub fn Course.place_of(self, name: Str) -> read Place {
   @events.get(name) else panic("only an event's name is looked up")
 }

@@ -93,7 +93,7 @@ fn fill_pieces(course: Course, term: Term, pieces: [Piece], edit mistakes: List<
 
 fn check_names(course: Course, term: Term, mark: Mark) {
   var dropped = List<Text>()
-  for name in mark.timing.phrase.anchors() + (mark.assigned?.anchors() else []) {
+  for name in term.timing_of(mark).phrase.anchors() + (mark.assigned?.anchors() else []) {
     if not term.dates.has(name) and not course.events.has(name) {
       fail Unresolved { message: "\"{name}\" isn't a date phrase, and nothing has that name" }
     }
@@ -131,7 +131,7 @@ fn date_of_mark(term: Term, mark: Mark) -> Span {
   claim if succeeds and mark.event() is some(name) { term.dates.get(name) == result }
 
   // Working out a definition again gives the reason if it has no date, but the schedule decides.
-  date = term.date_of(mark.timing)
+  date = term.date_of(term.timing_of(mark))
   name = mark.defines else return date
   term.dates.get(name) else panic("the schedule has every event that can be dated")
 }
@@ -166,7 +166,7 @@ spec fn is_made_of(term: Term, pieces: [Piece], parts: [Text], text: [u8]) -> Bo
 
 // The mark has a date, which for an event is the term's one date, and the text is in its style.
 spec fn shows(term: Term, mark: Mark, text: Text) -> Bool {
-  some(:dated(own_date)) = mark.timing.outcome(term.calendar, term.dates) else return false
+  some(:dated(own_date)) = term.timing_of(mark).outcome(term.calendar, term.dates) else return false
   found = if mark.event() is some(name) { term.dates.get(name) } else { some(own_date) }
   date = found else return false
   if mark.assigned is some(phrase) and term.lookup(phrase) is none { return false }

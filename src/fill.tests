@@ -1,4 +1,4 @@
-import ./helpers { course_of, spring_text, term_of }
+import ./helpers { course_of, outcome_of, spring_text, term_of }
 
 fn in_spring(texts: [Text]) -> List<Text> {
   course = course_of(texts)
@@ -88,4 +88,28 @@ test "each mark without a date says why" {
       `7:1: "kickof" isn't a date phrase, and nothing has that name`,
       `8:1: this calendar has no such date`,
     ]
+}
+
+const essay_is_set = spring_text + "\ndue essay: 2027-01-20"
+
+test "a set deadline keeps its clauses, whatever its phrase is" {
+  phrase = each("week 3", "meeting 2 to meeting 1", "day after nothing", "Saturday of week 1")
+  essay = `{{deadline essay = ` + phrase
+  expect outcome_of([essay + `, iso}}`], essay_is_set) == ["2027-01-20"]
+  expect outcome_of([essay + `, assigned week 20}}`], essay_is_set)
+    == ["1:1: this calendar has no such date"]
+}
+
+test "a held lesson follows a set deadline" {
+  plan = `{{lesson: critique = meeting after essay}}{{this day, iso}}{{spare row}}{{end plan}}`
+  expect outcome_of([plan, `{{deadline essay = meeting 1, short}}`], essay_is_set)
+    == ["2027-01-25", "Jan 20"]
+}
+
+test "a due line doesn't define a name, or set a lesson" {
+  stray = `cal:6: "essay" isn't the name of a deadline`
+  expect outcome_of([`{{essay}}`], essay_is_set)
+    == [`1:1: "essay" isn't a date phrase, and nothing has that name`, stray]
+  lesson = each(`{{lesson: essay}}`, `{{lesson: essay = meeting 1}}`)
+  expect outcome_of([lesson + `{{spare row}}{{end plan}}`], essay_is_set) == [stray]
 }

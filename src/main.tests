@@ -669,6 +669,124 @@ test "compares with the lessons as the previous calendar places them" with scena
   })
 }
 
+const work_plan: List<Text> = [
+  `Proposal: {{deadline proposal = the fifth meeting}}`,
+  `Work plan: {{deadline work plan = a week after the proposal, later if closed}}`,
+]
+
+// The due lines start at line 5 of spring.txt.
+fn with_due_lines(due_lines: Str, marks: [Text], scene: fn()) {
+  scenarios.run(main, autostart: false, () => {
+    write_file("spring.txt", plain_spring + "closed: 2027-01-18\nclosed: 2027-02-03\n{due_lines}\n")
+    write_file("in/a.md", marks.join("\n"))
+    scene()
+  })
+}
+
+test "a due line sets a deadline in every handout, and others follow it" with scenarios {
+  with_due_lines("due proposal: 2027-01-29", work_plan, () => {
+    write_file("in/b.md", `{{proposal, short}}, then {{work plan, short}}`)
+    expected = """
+      Schedule:
+        Friday, January 29  proposal due   a.md:1  set by the calendar
+        Friday, February 5  work plan due  a.md:2
+
+      Pile-ups: none
+
+      Wrote 2 files to out
+
+      """
+    expect run_command("in -c spring.txt -o out") == CommandResult { stdout: expected }
+    expect read_file("out/a.md") == "Proposal: Friday, January 29\nWork plan: Friday, February 5"
+    expect read_file("out/b.md") == "Jan 29, then Feb 5"
+  })
+}
+
+test "a deadline that's set on a closed day follows its direction" with scenarios {
+  with_due_lines("due The Work Plan: 2027-02-06", work_plan, () => {
+    expected = """
+      Schedule:
+        Wednesday, January 27  proposal due   a.md:1
+        Monday, February 8     work plan due  a.md:2  set by the calendar, moved from Saturday, February 6
+
+      Pile-ups: none
+
+      """
+    expect run_command("in -c spring.txt") == CommandResult { stdout: expected }
+  })
+}
+
+test "a deadline that's set on a closed day needs a direction" with scenarios {
+  with_due_lines("due proposal: 2027-01-30", work_plan, () => {
+    stderr = """
+      a.md:1: this deadline lands on Saturday, January 30, which is closed. Add "earlier if closed", "later if closed" or "stay if closed"
+      a.md:2: this depends on "proposal", which has no date
+
+      """
+    expect run_command("in -c spring.txt -o out") == CommandResult { exit_code: 1, stderr }
+    expect read_file("out/a.md") is none
+  })
+}
+
+test "a set deadline's phrase needn't give a date" with scenarios {
+  marks: List<Text> = [
+    `{{deadline prototype = the last teaching day before the midterm break}}`,
+    `{{deadline report = meeting 23}}`,
+    `{{deadline slides = 2 days after the report}}`,
+  ]
+  summer = """
+    term: 2027-05-17 to 2027-06-25
+    meets: Monday, Wednesday
+    due prototype: 2027-06-04
+    due report: 2027-06-23
+    """
+  scenarios.run(main, autostart: false, () => {
+    write_file("summer.txt", summer)
+    write_file("in/a.md", marks.join("\n"))
+    expected = """
+      Schedule:
+        Friday, June 4      prototype due  a.md:1  set by the calendar
+        Wednesday, June 23  report due     a.md:2  set by the calendar
+        Friday, June 25     slides due     a.md:3
+
+      Pile-ups:
+        June 23–25: report (Jun 23), slides (Jun 25)
+
+      """
+    expect run_command("in -c summer.txt") == CommandResult { stdout: expected }
+  })
+}
+
+test "the new calendar's due line has to name a deadline" with scenarios {
+  name = each("kickoff", "propsal")
+  marks = work_plan + [`We start on {{kickoff = the first meeting}}`]
+  with_due_lines("due {name}: 2027-01-13", marks, () => {
+    stderr = "spring.txt:5: \"{name}\" isn't the name of a deadline\n"
+    expect run_command("in -c spring.txt -o out") == CommandResult { exit_code: 1, stderr }
+    expect read_file("out/a.md") is none
+  })
+}
+
+test "a deadline can't be set twice" with scenarios {
+  with_due_lines("due proposal: 2027-01-29\ndue proposal: 2027-02-01", work_plan, () => {
+    stderr = "spring.txt:6: \"proposal\" already has dates, at spring.txt:5\n"
+    expect run_command("in -c spring.txt") == CommandResult { exit_code: 1, stderr }
+  })
+}
+
+test "what's worth a look is where a deadline is set, and not its phrase" with scenarios {
+  marks: List<Text> = [
+    `{{deadline quiz = Monday of week 2}}`,
+    `{{deadline essay = meeting 9, assigned meeting 2}}`,
+  ]
+  with_due_lines("due quiz: 2027-01-19\ndue essay: 2026-02-12", marks, () => {
+    expect section(run_command("in -c spring.txt").stdout, "Worth a look") == [
+      "a.md:2: essay is due Thursday, February 12, outside the term",
+      "a.md:2: essay is due Thursday, February 12, before it's assigned",
+    ]
+  })
+}
+
 // The lines under a heading of the report.
 fn section(report: Str, title: Str) -> List<Text> {
   rest = report.cut_text("\n{title}:\n").1 else ""

@@ -15,6 +15,7 @@ pub type Step =
   | nth_last(Count, Kind)
   | nth_week(Count)
   | whole_week
+  | on(Day)  // from anywhere. No mark can say this, but a calendar's due line can
 
 // Starts at the dates of the name `anchor`, and takes each step in turn.
 pub data Route { anchor: Text, steps: List<Step> = [] }
@@ -24,6 +25,11 @@ pub data Phrase { start: Route, end: Route }
 
 pub fn Phrase.of_name(name: Str) -> Phrase {
   Phrase { start: Route { anchor: name }, end: Route { anchor: name } }
+}
+
+pub fn Phrase.of_day(day: Day) -> Phrase {
+  route = Route { anchor: term_name, steps: [:on(day)] }
+  Phrase { start: route, end: route }
 }
 
 // Returns the name, if this is a name and nothing more.
@@ -100,6 +106,7 @@ fn Step.apply(self, calendar: Calendar, from: Span) -> Span? {
     :nth_last(n, kind) => Span.of_day(try calendar.nth_last(n, kind, from))
     :nth_week(n) => calendar.nth_week(n, from)
     :whole_week => calendar.week_of(from.first)
+    :on(day) => Span.of_day(day)
   }
 }
 

@@ -33,11 +33,16 @@ fn schedule_row(course: Course, term: Term, name: Str) -> List<Text> {
   date = term.event_date(name)
   mark = course.definitions.get(name)
     else return [wording.span_text(date), "{name}", "{course.place_of(name)}", ""]
-  landed = term.lookup(mark.timing.phrase) else panic("an event with a date has landed somewhere")
+  landed =
+    term.lookup(term.timing_of(mark).phrase) else panic("an event with a date has landed somewhere")
+  var notes = List<Text>()
+  if term.set_days.has(name) { notes.push("set by the calendar") }
+  if landed != date { notes.push("moved from {wording.span_text(landed)}") }
+
   [
     wording.span_text(date),
     if mark.timing.is_deadline { "{name} due" } else { "{name}" },
     "{mark.place}",
-    if landed == date { "" } else { "moved from {wording.span_text(landed)}" },
+    notes.join(", "),
   ]
 }

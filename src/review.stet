@@ -109,10 +109,11 @@ fn odd_dates(course: Course, term: Term) -> List<Text> {
   var found = List<Text>()
   for each in course.handouts {
     for mark in each.marks_in_use(term.placement.dropped) {
-      if mark.timing.if_closed is none
-          and term.lookup(mark.timing.phrase) is some(date)
+      timing = term.timing_of(mark)
+      if timing.if_closed is none
+          and term.lookup(timing.phrase) is some(date)
           and date.is_one_day()
-          and mark.timing.phrase.start.steps.last() is some(step)
+          and timing.phrase.start.steps.last() is some(step)
           and is_closed_by_chance(term.calendar, step, date.first) {
         found.push("{mark.place}: {wording.span_text(date)} is a closed day")
       }
@@ -138,7 +139,7 @@ fn is_closed_by_chance(calendar: Calendar, last_step: Step, day: Day) -> Bool {
     :after(_, :any_day) | :before(_, :any_day) => not calendar.is_open(day)
     :after(_, kind) | :before(_, kind) | :nth(_, kind) | :nth_last(_, kind) =>
       kind is :weekday(_) and calendar.is_holiday(day)
-    :nth_week(_) | :whole_week => false
+    :nth_week(_) | :whole_week | :on(_) => false
   }
 }
 

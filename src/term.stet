@@ -1,9 +1,10 @@
 // A course laid onto one calendar.
 import ./calendar { Calendar }
-import ./calendar_file { CalendarFile, DaysOff }
+import ./calendar_file { CalendarFile, DaysOff, DueLine }
 import ./course { Course }
 import ./days { Day, Span }
 import ./dependencies { Circle, Event, Events }
+import ./handout { Mark }
 import ./phrase { Phrase }
 import ./placement { Placement, is_complete, keeps_held }
 import ./plan { Plan }
@@ -17,9 +18,10 @@ pub data Term {
   periods: List<Span>,
   titles: Map<Text, Text>,
   days_off: DaysOff,
+  set_days: Map<Text, Day>,  // where the calendar sets deadlines, before any move
   dates: Dates,
   placement: Placement,  // empty if there's no plan, or its lessons don't fit
-  // circles, names that the calendar has taken, and a plan that doesn't fit
+  // circles, names that the calendar has taken, stray due lines, and a plan that doesn't fit
   conflicts: List<Remark>,
 }
 
@@ -59,8 +61,11 @@ pub fn Term.new(course: Course, source: CalendarFile) -> Term {
     }
   }
 
-  events = events_of(course, source.periods)
-  conflicts.append(schedule.circles(events).map(circle => circle_remark(course, circle)))
+  marked = events_of(course, source.periods)
+  conflicts.append(schedule.circles(marked).map(circle => circle_remark(course, circle)))
+  conflicts.append(stray_due_lines(course, source.due_lines))
+  set_days = set_days_of(course, source.due_lines)
+  events = with_set_days(marked, set_days)
   var dates = schedule.resolve(source.calendar, source.periods, events)
   var placed = Placement {}
   if course.plan is some(plan) {
@@ -77,6 +82,7 @@ pub fn Term.new(course: Course, source: CalendarFile) -> Term {
     periods: source.periods.values(),
     titles: source.titles,
     days_off: source.days_off,
+    set_days,
     dates,
     placement: placed,
     conflicts,
@@ -131,6 +137,31 @@ fn events_of(course: Course, periods: Dates) -> Events {
   events
 }
 
+fn stray_due_lines(course: Course, due_lines: Map<Text, DueLine>) -> List<Remark> {
+  due_lines.filter_map((name, line) => if course.is_deadline(name) {
+    none
+  } else {
+    some(Remark { place: line.place, message: "\"{name}\" isn't the name of a deadline" })
+  })
+}
+
+fn set_days_of(course: Course, due_lines: Map<Text, DueLine>) -> Map<Text, Day> {
+  var set_days = Map<Text, Day>()
+  for name, line in due_lines {
+    if course.is_deadline(name) { set_days[name] = line.day }
+  }
+
+  set_days
+}
+
+fn with_set_days(take events: Events, set_days: Map<Text, Day>) -> Events {
+  for name, day in set_days {
+    if events.get(name) is some(:timed(timing)) { events[name] = :timed(timing.set_on(day)) }
+  }
+
+  events
+}
+
 fn circle_remark(course: Course, circle: Circle) -> Remark {
   Remark {
     place: course.place_of(circle[0]),
@@ -144,6 +175,15 @@ pub spec fn Term.fits(self, plan: Plan) -> Bool {
     and (@placement.spare.is_empty() or plan.spare is not none)
     and (every day, name in @placement.lessons { @dates.get(name) == Span.of_day(day) })
     and every name in @placement.dropped { not @dates.has(name) }
+}
+
+// What a mark says, unless it defines a deadline that this term's calendar sets.
+pub fn Term.timing_of(self, mark: Mark) -> Timing {
+  if mark.defines is some(name) and @set_days.get(name) is some(day) {
+    mark.timing.set_on(day)
+  } else {
+    mark.timing
+  }
 }
 
 // Only for a term in which every mark has been found to have a date.

@@ -10,6 +10,9 @@ pub data Timing { phrase: Phrase, if_closed: Direction? = none, is_deadline: Boo
 // The dates of the names that have any.
 pub type Dates = Map<Text, Span>
 
+// The same clauses, with a day in place of the phrase.
+pub fn Timing.set_on(self, day: Day) -> Timing { Timing { ..self, phrase: Phrase.of_day(day) } }
+
 // Returns none if there's no open day at all in that direction.
 fn move_if_closed(calendar: Calendar, day: Day, direction: Direction) -> Day? {
   claim if calendar.is_open(day) or direction is :stay { result == day }
