@@ -180,7 +180,7 @@ fn measure(
     leads(course, previous, term, other, shift) == (other.due < shift.now)
   }
 
-  own_start = own_work_start(course, previous, shift)
+  own_start = own_work_start(course, previous, term, shift)
   start = (copy own_start)
     else name_or_term_start(prior_now(in_new_order, newcomers, shift, term.calendar.term.first))
   old_phrase = own_start else name_or_term_start(prior_before(in_old_order, shift))
@@ -202,13 +202,15 @@ fn loss_text(shift: Shift, time: Allowance) -> Text {
   "{shift.name}: {amount} after {since}, down from {time.had}"
 }
 
-// What the deadline's mark says or implies that its work starts from. This is chosen in the
-// previous term alone, so that both terms measure from the same thing.
-fn own_work_start(course: Course, previous: Term, shift: Shift) -> Phrase? {
+// What the deadline's mark says or implies that its work starts from. This is chosen once, so
+// that both terms measure from the same thing.
+fn own_work_start(course: Course, previous: Term, term: Term, shift: Shift) -> Phrase? {
   mark = course.definition(shift.name)
   if mark.assigned is some(assigned) { return assigned }
 
   anchor = mark.timing.phrase.start.anchor
+  if not term.dates.has(anchor) { return none }  // A set deadline can do without it.
+
   date = try previous.dates.get(anchor)
   if course.events.has(anchor) and date.last < shift.was { Phrase.of_name(anchor) } else { none }
 }
@@ -250,6 +252,7 @@ spec fn is_measured(
   starts_are_right = if mark.assigned is some(phrase) {
     previous.lookup(phrase)?.last == time.old_start and term.lookup(phrase)?.last == time.new_start
   } else if course.events.has(anchor)
+      and (term.dates.has(anchor) or not term.set_days.has(shift.name))
       and previous.dates.get(anchor) is some(date)
       and date.last < shift.was {
     date.last == time.old_start and term.dates.get(anchor)?.last == time.new_start

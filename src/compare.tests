@@ -158,3 +158,32 @@ test "a flowing lesson whose name the previous calendar has keeps its turn, but 
   expect dates.get("b") == on("2027-01-14") and dates.get("x") == on("2027-01-21")
   expect dates.get("c") == on("2027-01-18")
 }
+
+const essay_after_visit = `{{visit = day after break}} {{deadline essay = 9 days after visit}} {{deadline quiz = meeting 2}}`
+
+fn time_with(old_lines: Str, new_lines: Str) -> WorkingTime {
+  course = course_of([essay_after_visit])
+  previous = term_of(course, "{previous_text}\n{old_lines}")
+  working_time(course, previous, term_of(course, "{spring_text}\n{new_lines}"))
+}
+
+test "a set deadline's work still starts at the event in its phrase" {
+  expect time_with("period break: 2027-03-12", "due essay: 2027-03-17").shorter
+    == ["essay: 3 working days after visit (Mar 13), down from 6"]
+}
+
+test "if that event had no date, both terms count from the deadline before" {
+  expect time_with("due essay: 2027-03-22", "")
+    == WorkingTime { shorter: ["essay: 42 working days after quiz (Jan 13), down from 48"] }
+}
+
+test "a deadline that was set on a closed day, with no direction, had no date" {
+  expect time_with("period break: 2027-03-12\ndue essay: 2027-03-20", "")
+    == WorkingTime { not_compared: ["essay"] }
+}
+
+test "the previous calendar's due line is passed over unless it names a deadline" {
+  course = course_of([essay_after_visit])
+  dates = term_of(course, "{spring_text}\ndue {each("visit", "old essay")}: 2027-01-20").dates
+  expect dates == term_of(course, spring_text).dates
+}

@@ -787,6 +787,90 @@ test "what's worth a look is where a deadline is set, and not its phrase" with s
   })
 }
 
+test "each calendar's due lines set its own term's dates" with scenarios {
+  fall = """
+    term: 2026-08-31 to 2026-12-11
+    meets: Tuesday, Thursday
+    due work plan: 2026-09-24
+    due old essay: 2026-10-01
+    """
+  marks = work_plan + [`Quiz: {{deadline quiz = Thursday of week 3}}`]
+  with_due_lines("due proposal: 2027-01-29", marks, () => {
+    write_file("fall.txt", fall)
+    expected = """
+      Schedule:
+        Thursday, January 28  quiz due       a.md:3
+        Friday, January 29    proposal due   a.md:1  set by the calendar
+        Friday, February 5    work plan due  a.md:2
+
+      Pile-ups:
+        January 28–29: quiz (Jan 28), proposal (Jan 29)
+
+      Changes of order:
+        proposal (Jan 29) is now after quiz (Jan 28), and was before it
+
+      Less working time:
+        proposal: 1 working day after quiz (Jan 28), down from 11
+        work plan: 4 working days after proposal (Jan 29), down from 7
+
+      """
+    expect run_command("in -c spring.txt -p fall.txt") == CommandResult { stdout: expected }
+  })
+}
+
+test "a set deadline can follow a lesson that's dropped" with scenarios {
+  rows: List<Text> = [
+    `{{lesson: sketching}}{{this day, short}}|Sketching|{{this due}}`,
+    `{{lesson: color}}{{this day, short}}|Color|{{this due}}`,
+    `{{lesson: interviews}}{{this day, short}}|Interviews|{{this due}}`,
+    `{{lesson: ethics, optional}}{{this day, short}}|Ethics|{{this due}}`,
+    `{{lesson: testing}}{{this day, short}}|Testing|{{this due}}`,
+    `{{lesson: demos = the last meeting}}{{this day, short}}|Demos|{{this due}}`,
+    `{{end plan}}`,
+  ]
+  work: List<Text> = [
+    `Brief: {{deadline brief = Friday of week 1}}`,
+    `Essay: {{deadline essay = the Friday after ethics}}`,
+  ]
+  with_plan(rows, () => {
+    write_file("spring.txt", "{short_term}\ndue essay: 2027-01-21")
+    write_file("fall.txt", "term: 2026-09-01 to 2026-09-17\nmeets: Tuesday, Thursday\n")
+    write_file("in/work.md", work.join("\n"))
+    expected = """
+      Schedule:
+        Monday, January 11     sketching   plan.md:1
+        Wednesday, January 13  color       plan.md:2
+        Friday, January 15     brief due   work.md:1
+        Wednesday, January 20  interviews  plan.md:3
+        Thursday, January 21   essay due   work.md:2  set by the calendar
+        Monday, January 25     testing     plan.md:5
+        Wednesday, January 27  demos       plan.md:6
+
+      Dropped lessons:
+        ethics
+
+      Pile-ups: none
+
+      Changes of order: none
+
+      Less working time:
+        essay: 3 working days after brief (Jan 15), down from 5
+
+      Wrote 2 files to out
+
+      """
+    expect run_command("in -c spring.txt -p fall.txt -o out") == CommandResult { stdout: expected }
+    expect read_file("out/plan.md") == """
+      Jan 11|Sketching|
+      Jan 13|Color|brief (Jan 15)
+      Jan 20|Interviews|essay (Jan 21)
+      Jan 25|Testing|
+      Jan 27|Demos|
+
+      """
+  })
+}
+
 // The lines under a heading of the report.
 fn section(report: Str, title: Str) -> List<Text> {
   rest = report.cut_text("\n{title}:\n").1 else ""
