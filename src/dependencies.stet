@@ -29,6 +29,26 @@ pub fn sort(events: Events) -> Sorted {
   Sorted { order: search.order, circles: search.circles }
 }
 
+// The events that are in a circle, or depend on one.
+pub fn entangled(events: Events) -> Set<Text> {
+  sorted = sort(events)
+  var found = Set.of(sorted.circles.flat_map(circle => circle))
+  for name in sorted.order {
+    if depends_on_any(events, name, found) { found.put(name) }
+  }
+
+  found
+}
+
+fn depends_on_any(events: Events, name: Text, others: Set<Text>) -> Bool {
+  event = events.get(name) else return false
+  match event {
+    :timed(Timing { phrase, .. }) =>
+      others.has(phrase.start.anchor) or others.has(phrase.end.anchor)
+    :flowing(held) => held.any(other => others.has(other))
+  }
+}
+
 // A depth-first search. It keeps its own path, as a chain of events can be longer than the stack.
 type Search {
   events: read Events,

@@ -113,3 +113,18 @@ test "a due line doesn't define a name, or set a lesson" {
   lesson = each(`{{lesson: essay}}`, `{{lesson: essay = meeting 1}}`)
   expect outcome_of([lesson + `{{spare row}}{{end plan}}`], essay_is_set) == [stray]
 }
+
+test "a due line neither hides a circle nor dates what depends on one" {
+  marks: List<Text> = [
+    `{{deadline essay = day after draft}}`,
+    `{{deadline draft = day before essay}}`,
+    `{{deadline notes = day after draft}}`,
+    `{{deadline exam = meeting 99}}`,
+  ]
+  expect outcome_of(marks, essay_is_set + "\ndue notes: 2027-01-21\ndue exam: 2027-01-22") == [
+    `1:1: circular definition: essay -> draft -> essay`,
+    `1:1: this depends on "draft", which has no date`,
+    `2:1: this depends on "essay", which has no date`,
+    `3:1: this depends on "draft", which has no date`,
+  ]
+}

@@ -51,3 +51,8 @@ test "circles that are tangled together are each named, unless they share an eve
     == [["a", "b", "a"], ["c", "d", "c"]]
   expect circles(deadlines([("a", "b to c"), ("b", "a"), ("c", "a")])) == [["a", "b", "a"]]
 }
+
+test "an event is entangled even if its own circle isn't the one that's named" {
+  events = deadlines([("a", "b to c"), ("b", "a"), ("c", "a"), ("d", "c"), ("sound", "term")])
+  expect dependencies.entangled(events).keys().sorted() == ["a", "b", "c", "d"]
+}

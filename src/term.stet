@@ -64,7 +64,7 @@ pub fn Term.new(course: Course, source: CalendarFile) -> Term {
   marked = events_of(course, source.periods)
   conflicts.append(schedule.circles(marked).map(circle => circle_remark(course, circle)))
   conflicts.append(stray_due_lines(course, source.due_lines))
-  set_days = set_days_of(course, source.due_lines)
+  set_days = set_days_of(course, marked, source.due_lines)
   events = with_set_days(marked, set_days)
   var dates = schedule.resolve(source.calendar, source.periods, events)
   var placed = Placement {}
@@ -145,10 +145,14 @@ fn stray_due_lines(course: Course, due_lines: Map<Text, DueLine>) -> List<Remark
   })
 }
 
-fn set_days_of(course: Course, due_lines: Map<Text, DueLine>) -> Map<Text, Day> {
+// A due line can't give a date to a deadline that's in a circle, or depends on one.
+fn set_days_of(course: Course, marked: Events, due_lines: Map<Text, DueLine>) -> Map<Text, Day> {
   var set_days = Map<Text, Day>()
+  if due_lines.is_empty() { return set_days }
+
+  entangled = dependencies.entangled(marked)
   for name, line in due_lines {
-    if course.is_deadline(name) { set_days[name] = line.day }
+    if course.is_deadline(name) and not entangled.has(name) { set_days[name] = line.day }
   }
 
   set_days
