@@ -119,6 +119,7 @@ test "the drawn courses often have something to report" {
   expect drawn.count(((now, was)) => not model_report.less_time(now, was).is_empty()) >= 20
   expect drawn.count(((now, was)) => not model_report.not_compared(now, was).is_empty()) >= 20
   expect drawn.count(((now, _)) => not model_report.piles(now, 2, 3).is_empty()) >= 20
+  expect drawn.count(((now, _)) => not model_report.set_notes(now).is_empty()) >= 20
 }
 
 const lessons =

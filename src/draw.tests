@@ -9,10 +9,10 @@ pub fn two_terms(seed: u64) -> (Model, Model) {
   count = 1 + rng.below(16)
   var events = List.filled_by(count, id => event(edit rng, id, count))
   rng.shuffle(edit events)
-  (
-    Model { semester: semester(edit rng, 0), events },
-    Model { semester: semester(edit rng, -161), events },
-  )
+  var spring = semester(edit rng, 0), fall = semester(edit rng, -161)
+  spring.due = due_lines(edit rng, spring.term, count)
+  fall.due = due_lines(edit rng, fall.term, count)
+  (Model { semester: spring, events }, Model { semester: fall, events })
 }
 
 // The same, with only the marks that spring can fill in. Fall may still lack some of their dates.
@@ -92,6 +92,17 @@ fn semester(edit rng: Rng, near: Int) -> Semester {
   drawn.closed += strays(edit rng, term)
   drawn.canceled += strays(edit rng, term)
   drawn
+}
+
+// Half of the calendars have none. Some name a plain event, a lesson or nothing at all.
+fn due_lines(edit rng: Rng, term: Run, events: Int) -> Map<Int, Int> {
+  var due = Map<Int, Int>()
+  if one_in(edit rng, 2) { return due }
+  for id in 0..events + 2 {
+    if one_in(edit rng, 3) { due[id] = run_in(edit rng, term, 1).first }
+  }
+
+  due
 }
 
 // Dates that may have been mistyped: a year from the term, or close to 60 days from either end.

@@ -890,6 +890,9 @@ test "a generated course gets the model's report and handouts" (seed: u64) with 
     expect result.exit_code == 0
 
     report = result.stdout
+    set_lines = section("\n{report}", "Schedule").filter(line => line.contains("set by"))
+    expect set_lines.map(line => (line.cut_text(" due ").1 else "").words().list().join(" "))
+      == model_report.set_notes(now)
     expect section(report, "Pile-ups").map(line => "{line.cut_text(": ").1 else ""}")
       == model_report.piles(now, size, width)
     expect section(report, "Changes of order") == model_report.order_changes(now, was)
@@ -943,4 +946,14 @@ test "the drawn plans often fit, with lessons dropped or meetings to spare, and 
   expect fitting.count(((now, _)) => not model_plan.spare_meetings(now).is_empty()) >= 10
   expect fitting.count(((_, was)) => was.flow() is none) >= 5
   expect fitting.count(((now, was)) => not model_report.less_time(now, was).is_empty()) >= 5
+}
+
+test "some drawn plans drop the lesson that a deadline follows" {
+  drawn = List.filled_by(200, seed => draw.planned_terms(u64(seed)).0)
+  expect drawn.count(
+    now => model_plan.fits(now)
+      and now.events.any(
+        event => event.when.base is :event(id) and model_plan.dropped(now).has("e{id}")
+      )
+  ) >= 3
 }

@@ -38,6 +38,7 @@ pub data Semester {
   closed: List<Run>,
   canceled: List<Run>,
   extra: List<Run>,
+  due: Map<Int, Int> = Map(),  // the day of each due line, by the id that it names
 }
 
 const weekday_names: List<Text> = ["Mon", "Tue", "Wed", "Thu", "Fri", "Sat", "Sun"]
@@ -50,6 +51,7 @@ pub fn Semester.text(self) -> Text {
   lines += @closed.map(run => "closed: {run.iso()}")
   lines += @canceled.map(run => "no class: {run.iso()}")
   lines += @extra.map(run => "extra class: {run.iso()}")
+  lines += @due.map((id, day) => "due e{id}: {date_of(day)}")
   lines.join("\n")
 }
 
@@ -253,13 +255,42 @@ pub fn Model.find(self, when: When, waiting: [Int] = []) -> Run? {
   run
 }
 
+// Whether following the marks from this event comes back to one that has been passed.
+fn Model.goes_around(self, id: Int, passed: [Int] = []) -> Bool {
+  if passed.has(id) { return true }
+
+  whens: List<When> = if @events.first_where(each => each.id == id) is some(event) {
+    [some(event.when), event.until].filter_map(when => when)
+  } else {
+    match @plan.first_where(row => row.id() == id) {
+      none => []
+      some(:held(_, when)) => [when]
+      else => @plan.filter_map(row => if row is :held(held, _) {
+        some(When { words: [], base: :event(held) })
+      } else {
+        none
+      })
+    }
+  }
+
+  whens.any(when => when.base is :event(next) and @goes_around(next, (copy passed) + [id]))
+}
+
+// Where an event lands, before it moves off a closed day.
+fn Model.landing(self, event: Event, waiting: [Int]) -> Run? {
+  if event.is_deadline and @semester.due.get(event.id) is some(day) {
+    return if @goes_around(event.id) { none } else { one_day(day) }
+  }
+
+  var run = try @find(event.when, waiting)
+  if event.until is some(end) { run.last = (try @find(end, waiting)).last }
+  if run.last < run.first { none } else { run }
+}
+
 pub fn Model.date(self, event: Event, waiting: [Int] = []) -> Run? {
   if waiting.has(event.id) { return none }
 
-  now_waiting = (copy waiting) + [event.id]
-  var run = try @find(event.when, now_waiting)
-  if event.until is some(end) { run.last = (try @find(end, now_waiting)).last }
-  if run.last < run.first { return none }
+  run = try @landing(event, (copy waiting) + [event.id])
   if not event.is_deadline and event.if_closed is none { return run }
   if run.last > run.first { return none }
 
@@ -279,10 +310,18 @@ pub fn Model.can_fill(self, event: Event) -> Bool {
   @date(event) is not none and (event.assigned is not some(start) or @find(start) is not none)
 }
 
-// Leaves out the marks that would stop a run.
+pub fn Model.is_deadline(self, id: Int) -> Bool {
+  @events.any(event => event.id == id and event.is_deadline)
+}
+
+// Leaves out the marks and the due lines that would stop a run.
 pub fn Model.mended(self) -> Model {
   events = @events.filter(event => @can_fill(event))
-  if events.size == @events.size { self } else { Model { ..self, events }.mended() }
+  if events.size < @events.size { return Model { ..self, events }.mended() }
+
+  var mended = copy self
+  mended.semester.due.retain((id, _) => @is_deadline(id))
+  mended
 }
 
 // The second handout defines the events, and the first mentions them in the same order.

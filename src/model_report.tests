@@ -21,6 +21,15 @@ fn deadlines(now: Model, was: Model) -> List<Due> {
   found.sorted_by(due => (due.was, due.position))
 }
 
+// How the schedule's lines end, for the deadlines that the calendar sets.
+pub fn set_notes(now: Model) -> List<Text> {
+  deadlines(now, now).filter_map(due => {
+    day = try now.semester.due.get(due.event.id)
+    moved = if day == due.now { "" } else { ", moved from {natural(day)}" }
+    some("b/x.md:{due.position + 1} set by the calendar{moved}")
+  })
+}
+
 // The members of each pile-up. Every window of days is tried, and those that overlap are joined.
 pub fn piles(now: Model, size: Int, width: Int) -> List<Text> {
   all = deadlines(now, now)
@@ -67,11 +76,12 @@ fn start_of(now: Model, was: Model, due: Due) -> Start? {
     return Start { was: (try was.find(when)).last, now: (try now.find(when)).last, event }
   }
 
-  if due.event.when.base is :event(id) {
-    day = (try was.date_by_id(id)).last
-    if day < due.was {
-      return Start { was: day, now: (try now.date_by_id(id)).last, event: id }
-    }
+  // Only a deadline that a calendar sets can have a date when this event has none.
+  if due.event.when.base is :event(id)
+      and was.date_by_id(id) is some(before)
+      and now.date_by_id(id) is some(new)
+      and before.last < due.was {
+    return Start { was: before.last, now: new.last, event: id }
   }
 
   all = deadlines(now, was)

@@ -13,7 +13,8 @@ fn expect_as_modeled(plan: Model) {
     expect (event.mark(), found) == (event.mark(), plan.date(event).map(run => run.iso()))
   }
 
-  if plan.events.all(event => plan.can_fill(event)) {
+  if plan.events.all(event => plan.can_fill(event))
+      and plan.semester.due.all((id, _) => plan.is_deadline(id)) {
     expect fill.fill_handouts(course, term).values() == [plan.filled(), plan.filled()]
   } else {
     expect fill.fill_handouts(course, term) fails remark.Mistakes { .. }
