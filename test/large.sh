@@ -18,6 +18,13 @@ echo '{{e10000 = first meeting}}' > in/last.md
 "$PROGRAM" in -c spring -p fall -o out > report
 test "$(head -n 1 out/000.md)" = 'Due 2122-11-09.'
 
+# Each calendar sets every deadline, on a Saturday.
+awk 'BEGIN { for (i = 0; i < 10000; i++) printf "due e%d: 2026-09-05\n", i }' | cat fall - > fall_due
+awk 'BEGIN { for (i = 0; i < 10000; i++) printf "due e%d: 2027-01-16\n", i }' | cat spring - > spring_due
+"$PROGRAM" in -c spring_due -p fall_due -o out > report
+test "$(cat out/[0-9]*.md | grep -cxF 'Due 2027-01-18.')" = 10000
+test "$(grep -c 'set by the calendar, moved from Saturday, January 16$' report)" = 10000
+
 echo '{{e10000 = e0}}' > in/last.md
 code=0
 "$PROGRAM" in -c spring -o circular 2> errors || code=$?
