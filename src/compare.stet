@@ -181,11 +181,15 @@ fn measure(
   }
 
   own_start = own_work_start(course, previous, term, shift)
+  spec has_own_start = own_start is not none
   start = (copy own_start)
     else name_or_term_start(prior_now(in_new_order, newcomers, shift, term.calendar.term.first))
   old_phrase = own_start else name_or_term_start(prior_before(in_old_order, shift))
   old_start = (try previous.lookup(old_phrase)).last
   new_start = (term.lookup(start) else panic("every mark has a date in the new term")).last
+  prove has_own_start or is_old_prior(course, previous, term, shift, old_start)
+  prove has_own_start or is_new_prior(course, previous, term, shift, new_start)
+
   Allowance {
     start,
     old_start,
@@ -209,7 +213,7 @@ fn own_work_start(course: Course, previous: Term, term: Term, shift: Shift) -> P
   if mark.assigned is some(assigned) { return assigned }
 
   anchor = mark.timing.phrase.start.anchor
-  if not term.dates.has(anchor) { return none }  // A set deadline can do without it.
+  if term.set_days.has(shift.name) and not term.dates.has(anchor) { return none }
 
   date = try previous.dates.get(anchor)
   if course.events.has(anchor) and date.last < shift.was { Phrase.of_name(anchor) } else { none }

@@ -10,7 +10,7 @@ pub type Course {
   pub readonly definitions: Map<Text, Mark>,  // a flowing lesson has none
   pub readonly plan: Plan?,
 }
-  claim every name, _ in @definitions { @events.has(name) }
+  claim every name, mark in @definitions { @events.has(name) and mark.defines == name }
 
   // Each lesson is an event, and only a held one has a date of its own.
   claim if @plan is some(plan) {
@@ -38,13 +38,13 @@ pub fn Course.new(take handouts: List<Handout>) -> Course {
 
   var events = Map<Text, Place>(), definitions = Map<Text, Mark>(), mistakes = List<Remark>()
   for done, each in handouts {
-    invariant every name, _ in definitions { events.has(name) }
+    invariant every name, mark in definitions { events.has(name) and mark.defines == name }
     invariant if mistakes.is_empty() {
       every earlier in handouts[..done] { are_defined(earlier.pieces, events, definitions) }
     }
 
     for at, piece in each.pieces {
-      invariant every name, _ in definitions { events.has(name) }
+      invariant every name, mark in definitions { events.has(name) and mark.defines == name }
       invariant if mistakes.is_empty() {
         are_defined(each.pieces[..at], events, definitions)
           and every earlier in handouts[..done] { are_defined(earlier.pieces, events, definitions) }

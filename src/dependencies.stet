@@ -31,9 +31,28 @@ pub fn sort(events: Events) -> Sorted {
 
 // The events that are in a circle, or depend on one.
 pub fn entangled(events: Events) -> Set<Text> {
+  claim every names: List<Text> {
+    if is_circular(events, names) {
+      every name in names { result.has(name) }
+    }
+  }
+
+  claim sort(events).circles.size > 0 or every name: Text { not result.has(name) }
+
   sorted = sort(events)
   var found = Set.of(sorted.circles.flat_map(circle => circle))
-  for name in sorted.order {
+  for at in 0..sorted.order.size {
+    invariant every name: Text { not is_named(sorted.circles, name) or found.has(name) }
+    invariant sorted.circles.size > 0 or every name: Text { not found.has(name) }
+    invariant every names: List<Text> {
+      if is_circular(events, names) {
+        every name in names {
+          if sorted.order.position(name) is some(done) and done < at { found.has(name) }
+        }
+      }
+    }
+
+    name = sorted.order.key_at(at)
     if depends_on_any(events, name, found) { found.put(name) }
   }
 
@@ -41,6 +60,8 @@ pub fn entangled(events: Events) -> Set<Text> {
 }
 
 fn depends_on_any(events: Events, name: Text, others: Set<Text>) -> Bool {
+  claim result == any other in others { depends_on(events, name, other) }
+
   event = events.get(name) else return false
   match event {
     :timed(Timing { phrase, .. }) =>

@@ -3,14 +3,14 @@ import ./calendar { Calendar }
 import ./calendar_file { CalendarFile, DaysOff, DueLine }
 import ./course { Course }
 import ./days { Day, Span }
-import ./dependencies { Circle, Event, Events }
+import ./dependencies { Circle, Event, Events, depends_on, is_circular }
 import ./handout { Mark }
-import ./phrase { Phrase }
+import ./phrase { Phrase, term_name }
 import ./placement { Placement, is_complete, keeps_held }
 import ./plan { Plan }
 import ./remark { Remark }
 import ./schedule
-import ./timing { Dates, Timing }
+import ./timing { Dates, Timing, is_settled }
 import ./wording
 
 pub data Term {
@@ -35,10 +35,34 @@ pub fn Term.new(course: Course, source: CalendarFile) -> Term {
   claim every name, mark in course.definitions {
     if source.periods.has(name) {
       not result.conflicts.is_empty()
-    } else if mark.timing.outcome(source.calendar, result.dates) is some(:dated(date)) {
+    } else if result.timing_of(mark).outcome(source.calendar, result.dates) is some(:dated(date)) {
       result.dates.get(name) == date
     } else {
       not result.dates.has(name)
+    }
+  }
+
+  // Only this calendar's due lines set anything, and each only the deadline that it names.
+  claim every name, day in result.set_days {
+    source.due_lines.get(name)?.day == day
+      and course.definitions.get(name)?.timing.is_deadline == true
+  }
+
+  claim every name, line in source.due_lines {
+    if course.definitions.get(name) is some(mark) and mark.timing.is_deadline {
+      result.set_days.get(name) == line.day
+        or not schedule.circles(events_of(course, source.periods)).is_empty()
+    } else {
+      result.conflicts.any(conflict => conflict.place == line.place)
+    }
+  }
+
+  // A set deadline owes nothing to its phrase.
+  claim every name, day in result.set_days {
+    if source.periods.has(term_name)
+        and not source.periods.has(name)
+        and course.definitions.get(name) is some(mark) {
+      is_settled(source.calendar, day, mark.timing.if_closed, result.dates.get(name))
     }
   }
 
@@ -61,11 +85,12 @@ pub fn Term.new(course: Course, source: CalendarFile) -> Term {
     }
   }
 
-  marked = events_of(course, source.periods)
-  conflicts.append(schedule.circles(marked).map(circle => circle_remark(course, circle)))
+  var events = events_of(course, source.periods)
+  spec marked = events
+  conflicts.append(schedule.circles(events).map(circle => circle_remark(course, circle)))
   conflicts.append(stray_due_lines(course, source.due_lines))
-  set_days = set_days_of(course, marked, source.due_lines)
-  events = with_set_days(marked, set_days)
+  set_days = set_days_of(course, events, source.due_lines)
+  events = with_set_days(events, set_days)
   var dates = schedule.resolve(source.calendar, source.periods, events)
   var placed = Placement {}
   if course.plan is some(plan) {
@@ -74,7 +99,39 @@ pub fn Term.new(course: Course, source: CalendarFile) -> Term {
   }
 
   prove every name, mark in course.definitions {
-    source.periods.has(name) or events.get(name) == Event.timed(mark.timing)
+    source.periods.has(name)
+      or events.get(name) == Event.timed(
+        if set_days.get(name) is some(day) { mark.timing.set_on(day) } else { mark.timing }
+      )
+  }
+
+  prove every name, day in set_days {
+    if source.periods.has(term_name)
+        and not source.periods.has(name)
+        and course.definitions.get(name) is some(mark) {
+      is_settled(source.calendar, day, mark.timing.if_closed, dates.get(name))
+    }
+  } by {
+    timing.set_deadline_is_settled(
+      course.definition(name).timing,
+      day,
+      source.calendar,
+      dates,
+      dates.get(name),
+    )
+  }
+
+  // Setting deadlines left each circle as it was.
+  prove schedule.no_circle_is_dated(marked, dates) by {
+    prove every name: Text {
+      every other: Text {
+        set_days.has(name) or depends_on(marked, name, other) == depends_on(events, name, other)
+      }
+    }
+
+    prove every names: List<Text> {
+      if is_circular(marked, names) { is_circular(events, names) }
+    }
   }
 
   Term {
@@ -138,6 +195,10 @@ fn events_of(course: Course, periods: Dates) -> Events {
 }
 
 fn stray_due_lines(course: Course, due_lines: Map<Text, DueLine>) -> List<Remark> {
+  claim every name, line in due_lines {
+    course.is_deadline(name) or result.any(remark => remark.place == line.place)
+  }
+
   due_lines.filter_map((name, line) => if course.is_deadline(name) {
     none
   } else {
@@ -147,6 +208,17 @@ fn stray_due_lines(course: Course, due_lines: Map<Text, DueLine>) -> List<Remark
 
 // A due line can't give a date to a deadline that's in a circle, or depends on one.
 fn set_days_of(course: Course, marked: Events, due_lines: Map<Text, DueLine>) -> Map<Text, Day> {
+  claim every name, day in result { due_lines.get(name)?.day == day and course.is_deadline(name) }
+  claim if schedule.circles(marked).is_empty() {
+    every name, line in due_lines { not course.is_deadline(name) or result.get(name) == line.day }
+  }
+
+  claim every names: List<Text> {
+    if is_circular(marked, names) {
+      every name in names { not result.has(name) }
+    }
+  }
+
   var set_days = Map<Text, Day>()
   if due_lines.is_empty() { return set_days }
 
@@ -159,6 +231,14 @@ fn set_days_of(course: Course, marked: Events, due_lines: Map<Text, DueLine>) ->
 }
 
 fn with_set_days(take events: Events, set_days: Map<Text, Day>) -> Events {
+  claim every name: Text {
+    if (old events).get(name) is some(:timed(timing)) and set_days.get(name) is some(day) {
+      result.get(name) == Event.timed(timing.set_on(day))
+    } else {
+      result.get(name) == (old events).get(name)
+    }
+  }
+
   for name, day in set_days {
     if events.get(name) is some(:timed(timing)) { events[name] = :timed(timing.set_on(day)) }
   }
@@ -183,6 +263,9 @@ pub spec fn Term.fits(self, plan: Plan) -> Bool {
 
 // What a mark says, unless it defines a deadline that this term's calendar sets.
 pub fn Term.timing_of(self, mark: Mark) -> Timing {
+  claim result.if_closed == mark.timing.if_closed and result.is_deadline == mark.timing.is_deadline
+  claim result == mark.timing or (mark.defines is some(name) and @set_days.has(name))
+
   if mark.defines is some(name) and @set_days.get(name) is some(day) {
     mark.timing.set_on(day)
   } else {

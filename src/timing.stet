@@ -1,7 +1,7 @@
 // When something happens: a phrase, and what to do if that lands on a closed day.
 import ./calendar { Calendar }
 import ./days { Day, Span }
-import ./phrase { Outcome, Phrase }
+import ./phrase { Outcome, Phrase, term_name }
 
 pub type Direction = earlier | later | stay
 
@@ -52,6 +52,14 @@ spec fn has_day_to_move_to(calendar: Calendar, from: Day, direction: Direction?)
     some(:later) => any day in from..days.last_day + 1 { calendar.is_open(day) }
     some(:earlier) => any day in days.first_day..from + 1 { calendar.is_open(day) }
   }
+}
+
+// The date is that day, or where the direction moves it. There's none only if it can't be moved.
+pub spec fn is_settled(calendar: Calendar, day: Day, direction: Direction?, date: Span?) -> Bool {
+  (date is not none) == has_day_to_move_to(calendar, day, direction)
+    and if date is some(due) {
+      due.first == due.last and is_fair_move(calendar, day, due.first, direction)
+    }
 }
 
 // Where this ends up, given where its phrase landed.
@@ -111,4 +119,21 @@ pub fn Timing.outcome(self, calendar: Calendar, dates: Dates) -> Outcome? {
   }
 
   @from_anchors(calendar, try dates.get(@phrase.start.anchor), try dates.get(@phrase.end.anchor))
+}
+
+pub proof fn set_deadline_is_settled(
+  timing: Timing,
+  day: Day,
+  calendar: Calendar,
+  dates: Dates,
+  date: Span?,
+) {
+  require timing.is_deadline and dates.has(term_name)
+  claim if (if timing.set_on(day).outcome(calendar, dates) is some(:dated(due)) {
+    date == due
+  } else {
+    date is none
+  }) {
+    is_settled(calendar, day, timing.if_closed, date)
+  }
 }
