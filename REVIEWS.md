@@ -78,3 +78,68 @@ README.md, NOTES.md or a ticket allows each of these, but each could hurt. I saw
    lesson in that clause still stops, so the handout has to be edited for one term after all.
 10. **A failure while writing leaves two terms' dates in `--out`.** With 120 folders and one copy that
     couldn't be replaced, 99 were new and 20 old. It exits with 2, but doesn't say that they're mixed.
+
+## 2027-01-09, at 8d7d165
+
+Two small bugs. I found no date that breaks a rule, no panic and nothing slow. The bug above is still
+open, and a `period draft:` line in the previous calendar gives its false "0 working days" too.
+
+**What I tried,** all on the built program:
+- 6,000 random courses on two random calendars, against a separate model of the rules. They had weeks,
+  ranges, "on or after", phrases of several steps, eight weekends, extra classes and plans, but no
+  `due` lines. Both refused the same 2,055. In the rest, they agreed on every date, row of the plan
+  and loss of working time, and on the number of changes of order.
+- 30,000 small, mostly faulty courses, with circles, damaged marks, `due` lines, and a previous calendar
+  that takes events' names or has no room for the plan. None panicked, or wrote after a mistake.
+- Slips in a calendar, calendars from pipes, links inside `--out`, swapped folders, LaTeX math, starter
+  code, a notebook, and 20,400 files with a limit of 256 open at once (under 8 s).
+
+### Bug: a holiday isn't pointed out if the mark says "first day" or "start" of a week
+
+    term: 2027-01-11 to 2027-04-23        Labs open on {{the first day of week 2}}.
+    meets: Monday, Wednesday              Teams form at {{the start of week 2}}.
+    closed: 2027-01-18
+
+Run `tmp/main in -c spring.txt`, with those as `spring.txt` and `in/a.md`.
+
+- **Right answer:** "Worth a look" says `Monday, January 18 is a closed day` for each. README.md says
+  that it lists "a date that fell on a closed day by chance", and it does for `{{Monday of week 2}}`,
+  which is the same day.
+- **What it did:** it printed no "Worth a look". With `--out`, labs open on the holiday.
+
+### Bug: a calendar from `<(…)` is refused, but only with `--out`
+
+In bash, run `tmp/main in -c <(cat spring.txt extensions.txt) -o out`. `-p <(…)` does the same.
+
+- **Right answer:** the copies. The calendar can be read: the same command works without `-o`, and so
+  does `cat … | tmp/main in -c /dev/stdin -o out`.
+- **What it did:** `syllabus: "/dev/fd/63": access is denied`, and exit 2. Nothing is lost.
+
+### For the owner to decide
+
+The rules allow each of these, but each could hurt. I saw them all. The first three matter most.
+
+11. **Swapping the two folders destroys the marks.** After `tmp/main in -c spring.txt -o out`, running
+    `tmp/main out -c spring.txt -o in` replaces each original with its dated copy, and exits with 0.
+    Should a run refuse to replace a file that holds marks?
+12. **Common LaTeX math loses a backslash in silence.** `$\{{\bf x}_i\}$` is copied as `${{\bf x}_i\}$`,
+    and `\left\{{a \atop b}\right.` as `\left{{a \atop b}\right.`, since `\{{` is the escape.
+13. **A range whose start keeps last year's year passes in silence.** With `term: 2026-01-11 to
+    2027-04-23`, `{{meeting 5}}` is "Monday, January 26", which in 2027 is a Tuesday. With `closed
+    midterm break: 2026-03-08 to 2027-03-12`, it's March 29. "Worth a look" says nothing of either.
+14. **No text file can be copied as it is.** Starter code's `f"{{{term}}}"` and a template's `{{ term }}`
+    get the term's dates. LaTeX's `.aux` file stops the run. So does a notebook with a `{{` of its own,
+    even an escaped one, since `\{{` is saved as `\\{{`.
+15. **A Saturday make-up class can renumber the weeks.** With a break on March 8–12, adding `extra class:
+    2027-03-13` numbers that week, so `Friday of week 12` goes from April 9 to April 2.
+16. **A shorter project isn't a loss of working time.** With `{{deadline report = the working day after
+    the project}}`, where the project is a range that shrinks from six weeks to three, the report says
+    "Less working time: none". Work is counted from a range's last day.
+17. **Two slips in a mark go unnoticed.** `{deadline essay = meeting 5}}` goes out as it is. `{{lesson:
+    demos: the last meeting}}`, with a colon for the `=`, flows, and so can land on the second meeting.
+18. **A heading between rows is dropped with the optional lesson above it,** as `## Unit 2` was.
+19. **A calendar's title is written as it is.** `"Rest & Study"` puts a bare `&` in a LaTeX table's row.
+20. **A copy keeps its original's mode, but not its group.** So an answer key that's 640 for the
+    assistants' group can be read by the instructor's own group instead.
+21. **Attachments are all held in memory.** Three 1 GB videos took 6.3 GB for a report, and 9.4 GB with
+    `--out`, which is more than some laptops have.
