@@ -871,6 +871,82 @@ test "a set deadline can follow a lesson that's dropped" with scenarios {
   })
 }
 
+// What a run says when it refuses to replace these files.
+fn refusal(paths: [Text]) -> CommandResult {
+  lines = paths.map(
+    path => "syllabus: {path} may be an original, as it holds " + `{{ and its copy doesn't` + "\n"
+  )
+  advice = "syllabus: nothing was written. Are the two folders swapped? "
+    + "If those are only old copies, remove them\n"
+  CommandResult { exit_code: 2, stderr: lines.join("") + advice }
+}
+
+const marked_essay = `Due {{deadline essay = meeting 5}}.`
+
+// The folder `out` has the copies from an earlier run, and a file that was added since.
+fn with_earlier_copies(scene: fn()) {
+  scenarios.run(main, autostart: false, () => {
+    write_file("spring.txt", plain_spring)
+    write_file("in/essay.md", marked_essay)
+    write_file("in/rules.md", "Be kind.\n")
+    write_file("out/essay.md", "Due Monday, January 25.\n")
+    write_file("out/rules.md", "Be kind.\n")
+    write_file("out/added.md", "New.\n")
+    scene()
+  })
+}
+
+test "swapping the two folders is refused, and the marks are still there" with scenarios {
+  with_earlier_copies(() => {
+    expect run_command("out -c spring.txt -o in") == refusal(["in/essay.md"])
+    expect read_file("in/essay.md") == marked_essay and read_file("in/added.md") is none
+
+    expected = """
+      Schedule:
+        Monday, January 25  essay due  essay.md:1
+
+      Pile-ups: none
+
+      Wrote 2 files to fresh
+
+      """
+    expect run_command("in -c spring.txt -o fresh") == CommandResult { stdout: expected }
+  })
+}
+
+test "a mistake in a mark or either calendar is told before swapped folders" with scenarios {
+  (name, text, message) = each(
+    ("out/added.md", `{{meeting 99}}`, "added.md:1: this calendar has no such date\n"),
+    ("spring.txt", "meets: often", "spring.txt:1: \"often\" isn't a weekday\n"),
+    ("fall.txt", "meets: often", "fall.txt:1: \"often\" isn't a weekday\n"),
+  )
+  with_earlier_copies(() => {
+    write_file("fall.txt", plain_spring)
+    write_file(name, text)
+    expect run_command("out -c spring.txt -p fall.txt -o in")
+      == CommandResult { exit_code: 1, stderr: message }
+  })
+}
+
+test "a copy that holds an escape's braces can be replaced by the next" with scenarios {
+  scenarios.run(main, autostart: false, () => {
+    write_file("spring.txt", plain_spring)
+    write_file("in/a.md", `Fill in \{{name}} by {{deadline form = meeting 2}}.`)
+    write_file("out/a.md", `Fill in {{name}} by Wednesday, September 2.`)
+    expected = """
+      Schedule:
+        Wednesday, January 13  form due  a.md:1
+
+      Pile-ups: none
+
+      Wrote 1 file to out
+
+      """
+    expect run_command("in -c spring.txt -o out") == CommandResult { stdout: expected }
+    expect read_file("out/a.md") == `Fill in {{name}} by Wednesday, January 13.`
+  })
+}
+
 // The lines under a heading of the report.
 fn section(report: Str, title: Str) -> List<Text> {
   rest = report.cut_text("\n{title}:\n").1 else ""
