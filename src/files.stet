@@ -70,6 +70,23 @@ pub fn write_folder(path: Path, files: [File]) -> List<Text> {
     every file in files { stage(file: file) returned _ }
   }
 
+  // Nothing is saved until it's known that no copy without `{{` takes the place of text with them.
+  claim before stage(_, _, _) {
+    any io.Folder.open_or_create(opened) returned folder {
+      opened == path and every file in files {
+        file.contents.contains(`{{`)
+          or (any io.Folder.stat(within, name) returned there {
+            within.name == folder.name and name == file.name and there?.kind is not some(:file)
+          })
+          or any io.Folder.read(within, name, _) returned there {
+            within.name == folder.name
+              and name == file.name
+              and (there.has(0) or there.utf8() is none or not there.contains(`{{`))
+          }
+      }
+    }
+  }
+
   out = io.Folder.open_or_create(path)
   _lock = out.lock()  // Two runs with different calendars mustn't each write half.
 

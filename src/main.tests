@@ -947,6 +947,61 @@ test "a copy that holds an escape's braces can be replaced by the next" with sce
   })
 }
 
+// What a file may hold. The last two aren't UTF-8 text.
+table Contents | text: Str           | end: List<u8> | copy_has_braces: Bool | is_marked: Bool {
+  empty        | ""                  | []            | false                 | false
+  prose        | `{ {a} }}`          | []            | false                 | false
+  marked       | `é {{meeting 1}}`   | []            | false                 | true
+  escaped      | `\{{name}}`         | []            | true                  | true
+  both         | `{{meeting 1}} \{{` | []            | true                  | true
+  picture      | `{{meeting 1}}`     | [0]           | true                  | false
+  latin1       | `{{meeting 1}}`     | [0xe9]        | true                  | false
+}
+
+fn Contents.bytes(self) -> List<u8> { concat([@text, @end]) }
+
+fn whole_disk() -> (Map<Text, List<u8>>, List<Bool>) {
+  main_host()
+    .edit_disk(disk => (copy disk.files, ["out/b", "out/b/c"].map(name => disk.is_folder(name))))
+}
+
+test "whatever the two folders hold, marks are never lost, and no other run is refused" (
+  drawn: [(Contents, Contents?); 4],
+) with scenarios {
+  names = ["a", "b/c/d.csv", "e/f", "g.tpl"]
+  scenarios.run(main, autostart: false, () => {
+    write_file("spring.txt", plain_spring)
+    write_file("out/other.md", marked_essay)
+    var at_risk = List<Text>()
+    for at, (handout, in_out) in drawn {
+      write_file("in/" + names[at], handout.bytes())
+      there = in_out else continue
+      write_file("out/" + names[at], there.bytes())
+      if there.is_marked and not handout.copy_has_braces { at_risk.push("out/" + names[at]) }
+    }
+
+    at_start = whole_disk()
+    result = run_command("in -c spring.txt -o out")
+    if at_risk.is_empty() {
+      expect result.exit_code == 0 and run_command("in -c spring.txt -o fresh").exit_code == 0
+      for name in names {
+        expect read_file_bytes("out/" + name) == read_file_bytes("fresh/" + name)
+      }
+    } else {
+      expect result == refusal(at_risk) and whole_disk() == at_start
+    }
+  })
+}
+
+test "a run doesn't replace the braces that another is writing" with scenarios {
+  scenarios.run(main, autostart: false, () => {
+    write_file("spring.txt", plain_spring)
+    write_file("in/a.md", "Be kind.")
+    write_file("other/a.md", `\{{name}}`)
+    check_concurrent("in -c spring.txt -o out", "other -c spring.txt -o out")
+  })
+}
+
 // The lines under a heading of the report.
 fn section(report: Str, title: Str) -> List<Text> {
   rest = report.cut_text("\n{title}:\n").1 else ""
