@@ -17,9 +17,9 @@ The spec and the tickets leave these open. Each has the answer that the program 
 5. "The fifth meeting" is the fifth time that the class really meets, and never a holiday.
 6. I'm told of every pile-up, change of order and loss of working time, even a loss that's caused by
    a deadline that last term's calendar can't date.
-7. My originals are never changed, and my prose comes through as I wrote it, less only the backslash
-   of an escape, with the plan's rows laid out by date. Nothing is written while any mark has no
-   date, unless it's in a dropped lesson's row.
+7. My originals are never changed, and no text file with marks is replaced by one with no `{{`. My
+   prose comes through as I wrote it, less only the backslash of an escape, with the plan's rows laid
+   out by date. Nothing is written while any mark has no date, unless it's in a dropped lesson's row.
 8. No mark in a text handout goes out undated.
 9. Nothing under "Worth a look" changes a date or the exit code.
 10. In a plan, every meeting has exactly one row, and every lesson is written once, as I wrote it, or
@@ -106,5 +106,7 @@ The spec and the tickets leave these open. Each has the answer that the program 
 - `--out` can't hold an input or be inside one. Files there with a handout's name are replaced, and
   others are listed and kept. A new file, or a new folder inside `--out`, gets its original's
   permissions, and its owner may write it. `--out` itself is made like any folder.
+- A file in `--out` that can't be read stops the run before anything is written, if its copy holds no
+  `{{`, since it may have marks.
 - Each file is replaced whole, but a run that's killed or fails while writing may leave some old and
   some new. Running it again mends that.

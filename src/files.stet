@@ -13,8 +13,10 @@ pub data File {
 pub data Subfolder { name: Text, mode: Int }
 
 // Marks are only looked for in text. A picture or a PDF could hold two braces by chance.
-pub fn File.text(self) -> Str? {
-  if @contents.has(0) { none } else { @contents.utf8() }
+pub fn File.text(self) -> Str? { text_of(@contents) }
+
+fn text_of(contents: [u8]) -> Str? {
+  if contents.has(0) { none } else { contents.utf8() }
 }
 
 pub fn read_calendar(path: Path) -> Text { io.read_text(path) }
@@ -63,6 +65,9 @@ pub fn overlap(a: Path, b: Path) -> Bool {
   io.is_within(a, b) or io.is_within(b, a)
 }
 
+// The files that would have lost their marks, as they do if the two folders are swapped.
+pub data MayBeOriginals { paths: List<Text> }
+
 // Returns the names of the other files that are there, which may hold an earlier run's dates.
 pub fn write_folder(path: Path, files: [File]) -> List<Text> {
   claim before stage(_, _, staged) { files.has(staged) }
@@ -90,10 +95,28 @@ pub fn write_folder(path: Path, files: [File]) -> List<Text> {
   out = io.Folder.open_or_create(path)
   _lock = out.lock()  // Two runs with different calendars mustn't each write half.
 
+  var at_risk = List<Text>()
+  for at, file in files {
+    invariant if at_risk.is_empty() {
+      every done in files[..at] { would_lose_marks(out: out, file: done) returned false }
+    }
+
+    if would_lose_marks(out, file) { at_risk.push(out.name_of(file.name)) }
+  }
+
+  if not at_risk.is_empty() { fail MayBeOriginals { paths: at_risk } }
+
   // Files are staged first, so that a full disk seldom leaves a mix of old and new dates. It can,
   // since a batch is put in place once it has 200 files, 50 folders or 64 MiB.
   file_changes.save_many((edit batch) => stage_all(edit batch, path, out, files))
   file_names(out).difference(Set.of(files.map(file => file.name))).keys()
+}
+
+// Saving refuses a link or a folder, so only a plain file can be replaced.
+fn would_lose_marks(out: io.Folder, file: File) -> Bool {
+  if file.contents.contains(`{{`) or out.stat(file.name)?.kind is not some(:file) { return false }
+  there = out.read(file.name)
+  there.contains(`{{`) and text_of(there) is not none
 }
 
 // `out` is the folder at `path`.

@@ -118,6 +118,17 @@ fn run(options: Options) -> Report {
   report
 }
 
+fn print_originals(paths: [Text]) {
+  for path in paths {
+    io.print_error("syllabus: {path} may be an original, as it holds \{\{ and its copy doesn't")
+  }
+
+  io.print_error(
+    "syllabus: nothing was written. Are the two folders swapped? "
+      + "If those are only old copies, remove them"
+  )
+}
+
 fn main() -> u8 {
   // Nothing but `run` changes a file, and it does so only through `files.write_folder`.
   claim never uses files except [files.read, run]
@@ -131,6 +142,10 @@ fn main() -> u8 {
       }
       OutOverlapsInput(_) =>
         return io.report(2, "syllabus: --out can't hold an input, or be inside one")
+      files.MayBeOriginals(found) => {
+        print_originals(found.paths)
+        return 2
+      }
       io.Error(e) => return io.report(2, "syllabus: {e}")
     }
   }

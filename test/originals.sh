@@ -20,6 +20,10 @@ run() {
 run 0 in out
 test "$(ls -l out/exam.md | cut -c 1-10)" = -rw-------
 
+# The two folders swapped.
+run 2 out in
+grep -qF 'in/exam.md may be an original' errors
+
 # The folder itself, by another name.
 ln -s in alias
 run 2 in alias
@@ -32,8 +36,15 @@ ln -sf ../in/exam.md out/exam.md
 run 2 in out
 rm out/exam.md
 ln in/exam.md out/exam.md
+run 2 in out
+rm out/exam.md
+
+# A hard link that may be replaced, as its copy holds braces, isn't written through.
+printf '%s\n' '\{{name}} {{meeting 1, iso}}' | tee form > in/form.md
+ln in/form.md out/form.md
 run 0 in out
-test "$(cat out/exam.md)" = 2027-01-11
+test "$(cat out/form.md)" = '{{name}} 2027-01-11'
+cmp in/form.md form
 
 # A link among the handouts stops the run.
 ln -s ../original in/link.md
