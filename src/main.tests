@@ -871,6 +871,62 @@ test "a set deadline can follow a lesson that's dropped" with scenarios {
   })
 }
 
+// In fall, the critique is on September 30, and the line gives the draft two more days.
+fn with_extension(old_line: Str, spring: Str, scene: fn()) {
+  marks: List<Text> = [
+    `{{deadline outline = Friday of week 2}}`,
+    `{{critique = meeting 10}}`,
+    `{{deadline draft = the critique}}`,
+  ]
+  scenarios.run(main, autostart: false, () => {
+    write_file("fall.txt", "term: 2026-08-31 to 2026-12-11\nmeets: Monday, Wednesday\n{old_line}\n")
+    write_file("spring.txt", spring)
+    write_file("in/a.md", marks.join("\n"))
+    scene()
+  })
+}
+
+test "last term's extension hides no loss of working time" with scenarios {
+  spring = "term: 2027-01-11 to 2027-04-23\nmeets: Monday, Wednesday, Friday\ndue draft: 2027-02-03"
+  with_extension("due draft: 2026-10-02", spring, () => {
+    expected = """
+      Schedule:
+        Friday, January 22     outline due  a.md:1
+        Monday, February 1     critique     a.md:2
+        Wednesday, February 3  draft due    a.md:3  set by the calendar
+
+      Pile-ups: none
+
+      Changes of order: none
+
+      Less working time:
+        draft: 8 working days after outline (Jan 22), down from 15
+
+      """
+    expect run_command("in -c spring.txt -p fall.txt") == CommandResult { stdout: expected }
+  })
+}
+
+test "last term's extension doesn't start the work on the day that it's due" with scenarios {
+  with_extension("{each("period", "due")} draft: 2026-10-02", plain_spring, () => {
+    expected = """
+      Schedule:
+        Friday, January 22      outline due  a.md:1
+        Wednesday, February 10  critique     a.md:2
+        Wednesday, February 10  draft due    a.md:3
+
+      Pile-ups: none
+
+      Changes of order: none
+
+      Less working time:
+        draft: 13 working days after outline (Jan 22), down from 15
+
+      """
+    expect run_command("in -c spring.txt -p fall.txt") == CommandResult { stdout: expected }
+  })
+}
+
 // What a run says when it refuses to replace these files.
 fn refusal(paths: [Text]) -> CommandResult {
   lines = paths.map(
