@@ -1,8 +1,9 @@
 // What the new calendar does to the deadlines, compared with the previous one.
 import ./course { Course }
-import ./days { Day }
+import ./days { Day, Span }
 import ./phrase { Phrase, Route, term_name }
 import ./term { Deadline, Term }
+import ./timing { Timing, is_settled }
 import ./wording { day_text }
 
 data Shift { name: Text, was: Day, now: Day }
@@ -258,7 +259,7 @@ spec fn is_measured(
   } else if course.events.has(anchor)
       and (term.dates.has(anchor) or not term.set_days.has(shift.name))
       and previous.dates.get(anchor) is some(date)
-      and date.last < shift.was {
+      and comes_before_phrase(previous, date.last, mark.timing, shift.was) {
     date.last == time.old_start and term.dates.get(anchor)?.last == time.new_start
   } else {
     is_old_prior(course, previous, term, shift, time.old_start)
@@ -268,6 +269,20 @@ spec fn is_measured(
   starts_are_right
     and time.had == previous.calendar.tally(:working_day, time.old_start + 1, shift.was)
     and time.has == term.calendar.tally(:working_day, time.new_start + 1, shift.now)
+}
+
+// The event is before the day that the phrase gives, once any direction has moved it. The date that
+// the deadline ended up with counts only if the phrase gives no day.
+spec fn comes_before_phrase(term: Term, event: Day, timing: Timing, due: Day) -> Bool {
+  if term.lookup(timing.phrase) is some(landed) and landed.first == landed.last {
+    every given: Span? {
+      if is_settled(term.calendar, landed.first, timing.if_closed else :stay, given) {
+        event < (given?.last else due)
+      }
+    }
+  } else {
+    event < due
+  }
 }
 
 // The day is that of the latest deadline that came earlier, or the term's first if there was none.

@@ -1,5 +1,6 @@
 import ./draw
 import ./helpers { course_of, on, spring_text, term_of }
+import ./model { Model, date_of }
 import ./model_report
 
 // The same term without its holidays.
@@ -187,4 +188,69 @@ test "the previous calendar's due line is passed over unless it names a deadline
   course = course_of([essay_after_visit])
   dates = term_of(course, "{spring_text}\ndue {each("visit", "old essay")}: 2027-01-20").dates
   expect dates == term_of(course, spring_text).dates
+}
+
+// The term, with this in place of any due line for the event.
+fn term_with_line(course: Course, drawn: Model, id: Int, line: Str) -> Term {
+  var semester = copy drawn.semester
+  semester.due.retain((other, _) => other != id)
+  term_of(course, "{semester.text()}\n{line}")
+}
+
+type Offset = Int where -20 <= it <= 20
+
+test "no line for a deadline changes whether its work starts at its phrase's event" (
+  seed: u64,
+  old_offset: Offset,
+  new_offset: Offset,
+) {
+  (now, was) = draw.mended_terms(seed)
+  course = course_of(now.handouts())
+  for event in now.events.filter(each => each.is_deadline) {
+    (some(old_day), some(new_day)) =
+      (was.day_by_phrase(event), now.day_by_phrase(event)) else continue
+    name = "e{event.id}"
+    old_date = "{name}: {date_of(old_day + old_offset)}"
+    var starts = List<Phrase?>()
+    for old_line in ["", "due {old_date}", "period {old_date}"] {
+      for new_line in ["", "due {name}: {date_of(new_day + new_offset)}"] {
+        previous = term_with_line(course, was, event.id, old_line)
+        term = term_with_line(course, now, event.id, new_line)
+        (some(before), some(after)) = (previous.dates.get(name), term.dates.get(name)) else continue
+        shift = Shift { name, was: before.last, now: after.last }
+        starts.push(own_work_start(course, previous, term, shift))
+      }
+    }
+
+    expect starts.all(start => start == starts[0])
+  }
+}
+
+// The talk is on Friday, January 15. Both calendars set the essay, and only the new has a holiday.
+fn loss_for(phrase: Str, was: Str = "2027-01-20", now: Str = "2027-01-19") -> List<Text> {
+  marks = `{{talk = Friday of week 1}} {{deadline essay = ` + phrase + `}}`
+  course = course_of([marks])
+  previous = term_of(course, "{previous_text}\ndue essay: {was}")
+  working_time(course, previous, term_of(course, "{spring_text}\ndue essay: {now}")).shorter
+}
+
+const from_term: List<Text> = ["essay: 5 working days after Jan 11, down from 7"]
+const from_talk: List<Text> = ["essay: 1 working day after talk (Jan 15), down from 3"]
+
+test "the phrase's old day is where its direction moves it, or else where it lands" {
+  expect loss_for("day after talk, earlier if closed") == from_term
+  expect loss_for("day after talk, later if closed") == from_talk
+  expect loss_for("day after talk") == from_talk
+  expect loss_for("Sunday before talk") == from_term
+}
+
+test "if the phrase gives no old day, the line's date decides" {
+  phrase = each("9 meetings before talk", "week of talk")
+  expect loss_for(phrase) == from_talk
+  expect loss_for(phrase, was: "2027-01-15", now: "2027-01-12")
+    == ["essay: 1 working day after Jan 11, down from 4"]
+}
+
+test "a deadline that was set before its phrase's event had no time to lose" {
+  expect loss_for("3 days after talk", was: "2027-01-14", now: "2027-01-12").is_empty()
 }

@@ -306,6 +306,12 @@ pub fn Model.date(self, event: Event, waiting: [Int] = []) -> Run? {
   one_day(day)
 }
 
+// The day that a deadline's phrase and direction give. No due line sets a plain event.
+pub fn Model.day_by_phrase(self, event: Event) -> Int? {
+  run = try @date(Event { ..event, is_deadline: false })
+  if run.first == run.last { run.first } else { none }
+}
+
 pub fn Model.can_fill(self, event: Event) -> Bool {
   @date(event) is not none and (event.assigned is not some(start) or @find(start) is not none)
 }

@@ -80,7 +80,7 @@ fn start_of(now: Model, was: Model, due: Due) -> Start? {
   if due.event.when.base is :event(id)
       and was.date_by_id(id) is some(before)
       and now.date_by_id(id) is some(new)
-      and before.last < due.was {
+      and before.last < (was.day_by_phrase(due.event) else due.was) {
     return Start { was: before.last, now: new.last, event: id }
   }
 
