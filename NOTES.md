@@ -7,6 +7,9 @@ The spec and the tickets leave these open. Each has the answer that the program 
   leads into it gets no date from its line.
 - **Should the mistake for a calendar line of no known kind list `due` among the kinds?** It doesn't,
   since rule 15 keeps its words as they were. A bad line that begins with "due" has its own message.
+- **Does last term's extension change which deadline is "the one before"?** Yes. The ticket says that
+  such a line "changes only where its work ends", but also that the other rules for where work starts
+  stay. So a deadline that was extended past another still counts its old time from that other.
 
 ## Rules that must always hold
 1. A named event has the same date in every handout.
@@ -28,7 +31,8 @@ The spec and the tickets leave these open. Each has the answer that the program 
 12. If any written row has `{{this due}}`, every deadline is listed in exactly one row, with its
     final date.
 13. A deadline that a `due` line sets has the same date everywhere that it's shown.
-14. A `due` line affects only the term whose calendar has it.
+14. A `due` line affects only the term whose calendar has it. If its phrase gives a day in both terms,
+    a deadline's own `due` line never changes whether its work starts at that phrase's event.
 15. Calendars with no `due` line give the answers that they gave before there were such lines.
 
 ## Other rules
@@ -52,12 +56,12 @@ The spec and the tickets leave these open. Each has the answer that the program 
 - A week is seven days, from the end of the weekend, even if the term starts partway through it. If
   the weekend has several parts, it starts after the one that ends first, from Sunday on.
 - "The week of" a range is the week of its first day.
-- The event that a deadline is counted from starts its work only if it's a handout's event, and came
-  earlier in the previous term. Otherwise each term counts from its own deadline before, or from its
-  first day. An earlier deadline that has caught up with this one still counts as the one before.
-- A deadline that a `due` line sets still starts its work at the event in its phrase, if that came
-  before its final date in the previous term. If either term has no date for that event, both count
-  as if it had none.
+- The event that a deadline is counted from starts its work only if it's a handout's event, and in the
+  previous term came before the day that the phrase gives there, moved by the mark's direction if it
+  has one. Otherwise each term counts from its own deadline before, or from its first day. An earlier
+  deadline that has caught up with this one still counts as the one before.
+- With no direction, the day that a phrase gives can be a closed one. If it gives no old day, or a
+  range, the event has to come before the old date that the calendar's line gives.
 - What's compared is today's marks on the previous term's calendar. Old output isn't read.
 - A new tie between two deadlines, or a broken one, is a change of order.
 - Pile-ups that share a deadline are reported as one.

@@ -217,7 +217,23 @@ fn own_work_start(course: Course, previous: Term, term: Term, shift: Shift) -> P
   if term.set_days.has(shift.name) and not term.dates.has(anchor) { return none }
 
   date = try previous.dates.get(anchor)
-  if course.events.has(anchor) and date.last < shift.was { Phrase.of_name(anchor) } else { none }
+  is_earlier = is_before_phrase(previous, date.last, mark.timing, shift.was)
+  if course.events.has(anchor) and is_earlier { Phrase.of_name(anchor) } else { none }
+}
+
+// Goes by the day that the phrase and its direction give, even if a calendar's line made the
+// deadline due on another. With no direction that may be a closed day, as nothing is handed in
+// then.
+fn is_before_phrase(term: Term, event: Day, timing: Timing, due: Day) -> Bool {
+  claim result == comes_before_phrase(term, event, timing, due)
+
+  outcome = Timing { ..timing, is_deadline: false }.outcome(term.calendar, term.dates)
+  given = if outcome is some(:dated(date)) and date.is_one_day() { some(date) } else { none }
+  prove if term.lookup(timing.phrase) is some(landed) and landed.is_one_day() {
+    is_settled(term.calendar, landed.first, timing.if_closed else :stay, given)
+  }
+
+  event < (given?.last else due)
 }
 
 // The deadline that came before this one in the previous term.
