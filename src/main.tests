@@ -425,6 +425,61 @@ test "points out days off that change nothing in the term" with scenarios {
   })
 }
 
+test "points out periods and closed dates that keep last year's year" with scenarios {
+  lines = """
+    period finals: 2026-04-28 to 2026-05-04
+    closed midterm break: 2026-03-08 to 2027-03-12
+    closed: 2026-01-19
+    period advising: 2026-11-12
+    period signup: 2026-11-11
+    period catalog: 2024-01-01 to 2026-01-01
+    """
+  scenarios.run(main, autostart: false, () => {
+    write_file("spring.txt", plain_spring + lines)
+    write_file("in/a.md", `{{review = meeting 5}}`)
+    expected = """
+      Schedule:
+        Monday, March 29  review  a.md:1
+
+      Pile-ups: none
+
+      Worth a look:
+        spring.txt:3: this period is far from the term
+        spring.txt:4: this range is longer than a year
+        spring.txt:5: this closed date is far from the term
+        spring.txt:7: this period is far from the term
+        spring.txt:8: this period is far from the term
+
+      """
+    expect run_command("in -c spring.txt") == CommandResult { stdout: expected }
+  })
+}
+
+test "points out a term or a period of more than 366 days" with scenarios {
+  calendar = """
+    term: 2026-01-11 to 2027-04-23
+    meets: Monday, Wednesday
+    period lease: 2026-06-01 to 2027-06-01
+    period grant: 2026-06-01 to 2027-06-02
+    """
+  scenarios.run(main, autostart: false, () => {
+    write_file("spring.txt", calendar)
+    write_file("in/a.md", `{{review = meeting 5}}`)
+    expected = """
+      Schedule:
+        Monday, January 26  review  a.md:1
+
+      Pile-ups: none
+
+      Worth a look:
+        spring.txt:1: this range is longer than a year
+        spring.txt:4: this range is longer than a year
+
+      """
+    expect run_command("in -c spring.txt") == CommandResult { stdout: expected }
+  })
+}
+
 test "points out a weekday outside the term, and work that's due too soon" with scenarios {
   lines: List<Text> = [
     `Read chapter 1 by {{Monday of week 1}}.`,
