@@ -114,6 +114,37 @@ fn strays(edit rng: Rng, term: Run) -> List<Run> {
   })
 }
 
+// A calendar in which any line may have the wrong year at one end or both.
+pub fn mistyped_semester(seed: u64) -> Semester {
+  var rng = random.new(seed)
+  right = semester(edit rng, 0)
+  term = mistyped(edit rng, right.term)
+
+  // An extra class can be that long only if the term is, and has no day off.
+  if one_in(edit rng, 8) {
+    return Semester { ..right, term, recess: none, closed: [], canceled: [], extra: [term] }
+  }
+
+  Semester {
+    ..right,
+    term,
+    recess: right.recess.map(run => mistyped(edit rng, run)),
+    finals: (strays(edit rng, term).first() else right.finals).map(run => mistyped(edit rng, run)),
+    closed: right.closed.map(run => mistyped(edit rng, run)),
+    canceled: right.canceled.map(run => mistyped(edit rng, run)),
+    extra: [],
+  }
+}
+
+fn mistyped(edit rng: Rng, run: Run) -> Run {
+  match rng.below(8) {
+    0 => Run { first: run.first - 365, last: run.last - 365 }
+    1 => Run { ..run, first: run.first - 365 }
+    2 => Run { ..run, last: run.first + 364 + rng.below(4) }  // from 365 to 368 days
+    else => run
+  }
+}
+
 fn event(edit rng: Rng, id: Int, count: Int) -> Event {
   is_deadline = not one_in(edit rng, 4)
   usually_moves = is_deadline != one_in(edit rng, 6)

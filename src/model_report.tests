@@ -134,13 +134,18 @@ pub fn not_compared(now: Model, was: Model) -> List<Text> {
 // What's worth a look in a calendar's file. The lines are numbered from its text.
 pub fn calendar_slips(semester: Semester, file: Str) -> List<Text> {
   term_days = semester.term.days()
-  runs = semester.closed + semester.canceled + [semester.recess].filter_map(run => run)
-  var far = List<Text>(), idle = List<Text>()
+  named = [some(semester.term), semester.recess, semester.finals].filter_map(run => run)
+  runs = semester.closed + semester.canceled + semester.extra + named
+  var mistyped = List<Text>(), idle = List<Text>()
   for at, line in semester.text().lines() {
     run = runs.first_where(each => line.ends_with(": {each.iso()}")) else continue
-    if line.starts_with("closed")
-        and run.days().all(day => term_days.all(other => (day - other).abs() > 60)) {
-      far.push("{file}:{at + 1}: this closed date is far from the term")
+    is_far = run.days().all(day => term_days.all(other => (day - other).abs() > 60))
+    if is_far and line.starts_with("closed") {
+      mistyped.push("{file}:{at + 1}: this closed date is far from the term")
+    } else if is_far and line.starts_with("period") {
+      mistyped.push("{file}:{at + 1}: this period is far from the term")
+    } else if run.days().size > 366 {
+      mistyped.push("{file}:{at + 1}: this range is longer than a year")
     }
 
     if line.starts_with("no class")
@@ -149,7 +154,7 @@ pub fn calendar_slips(semester: Semester, file: Str) -> List<Text> {
     }
   }
 
-  far + idle
+  mistyped + idle
 }
 
 pub fn natural(day: Int) -> Text {

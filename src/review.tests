@@ -53,6 +53,28 @@ test "what's worth a look in 200 generated courses is the model's, and of every 
   }
 }
 
+test "a wrong year on any kind of line is pointed out as the model does" {
+  var all = List<Text>()
+  course = course_of([])
+  for seed in 0..200 {
+    semester = draw.mistyped_semester(u64(seed))
+    slips = model_report.calendar_slips(semester, "cal")
+    expect worth_a_look(course, term_of(course, semester.text())) == slips
+
+    // Each is kept with the first word of the line that it's about.
+    for at, line in semester.text().lines() {
+      about = slips.filter(slip => slip.starts_with("cal:{at + 1}:"))
+      all += about.map(slip => "{line.cut(':').0.cut(' ').0} {slip}")
+    }
+  }
+
+  for label in ["term", "closed", "period", "no", "extra"] {
+    expect all.count(slip => slip.starts_with(label) and slip.ends_with("than a year")) >= 5
+  }
+
+  expect all.count(slip => slip.ends_with("this period is far from the term")) >= 5
+}
+
 type Small = Int where 0 <= it <= 20
 
 test "a deadline is in one pile if a crowded window holds it, and otherwise in none" (
