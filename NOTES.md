@@ -73,6 +73,8 @@ The spec and the tickets leave these open. Each has the answer that the program 
   term's first day.
 - For "Worth a look", a weekday of one of the term's weeks gives the week by its number, or as the
   last. So "Monday of the week of meeting 1" isn't pointed out.
+- A `no class` line is never called far from the term. One of more than 366 days is called long, even
+  if it's also listed as canceling no class.
 - Nothing in the report changes the exit code.
 - The plan's marks ignore case, spacing and "the", as names do. Only the colon makes `lesson:` a row
   mark, so `{{lesson 1 = meeting 1}}` is a plain event.

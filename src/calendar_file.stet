@@ -14,30 +14,28 @@ pub data CalendarFile {
   calendar: Calendar,
   periods: Map<Text, Span>,
   titles: Map<Text, Text>,
-  days_off: DaysOff,
+  dated_lines: List<DatedLine>,  // in the order that they're written
   due_lines: Map<Text, DueLine>,
 }
 
 // Sets a deadline for this term only. Its name isn't known to be a deadline's yet.
 pub data DueLine { day: Day, place: Place }
 
-// The "closed" and "no class" lines, in the order that they're written.
-pub data DaysOff {
-  closed: List<(Span, Place)> = [],
-  no_class: List<(Span, Place)> = [],
-  titled: List<(Span, Text)> = [],  // those of either kind that have a title
-}
+// Any line that can hold a range.
+pub data DatedLine { kind: LineKind, span: Span, title: Text?, place: Place }
+pub type LineKind = term | closed | period | no_class | extra_class
 
-pub fn DaysOff.title_on(self, day: Day) -> Text? {
-  @titled.first_where(((span, _)) => span.has(day))?.1
+pub fn day_off_title(lines: [DatedLine], day: Day) -> Text? {
+  lines.first_where(
+    line => line.kind is :closed | :no_class and line.title is not none and line.span.has(day)
+  )?.title
 }
 
 // What the lines so far have said.
 type Draft {
   meets_on: (List<Weekday>, Place)? = none,
   weekend: (List<Weekday>, Place)? = none,
-  days_off: DaysOff = DaysOff {},
-  extra_classes: List<(Span, Place)> = [],
+  dated_lines: List<DatedLine> = [],
   periods: Map<Text, Span> = Map(),
   titles: Map<Text, Text> = Map(),
   due_lines: Map<Text, DueLine> = Map(),
@@ -59,13 +57,14 @@ pub fn parse(file: Str, text: Str) -> CalendarFile {
   remark.stop_if_any(mistakes)
   term = draft.periods.get(term_name) else fail missing_line(file, "term: 2027-01-11 to 2027-04-30")
   (meets_on, meets_place) = draft.meets_on else fail missing_line(file, "meets: Monday, Wednesday")
+  extra_classes = draft.lines_of(:extra_class)
   calendar = Calendar {
     term,
     meets_on,
     weekend: draft.weekend?.0 else [:saturday, :sunday],
-    holidays: draft.days_off.closed.map(((span, _)) => span),
-    canceled_classes: draft.days_off.no_class.map(((span, _)) => span),
-    extra_classes: draft.extra_classes.map(((span, _)) => span),
+    holidays: draft.lines_of(:closed).map(line => line.span),
+    canceled_classes: draft.lines_of(:no_class).map(line => line.span),
+    extra_classes: extra_classes.map(line => line.span),
   }
 
   // Dropping a class in silence would shift the number of every meeting after it.
@@ -75,15 +74,15 @@ pub fn parse(file: Str, text: Str) -> CalendarFile {
     mistakes.push(Remark { place: meets_place, message })
   }
 
-  for at, (span, place) in draft.extra_classes {
+  for at, line in extra_classes {
     invariant if mistakes.is_empty() {
       (every weekday in meets_on { not calendar.weekend.has(weekday) })
         and every earlier in 0..at { meets_throughout(calendar, calendar.extra_classes[earlier]) }
     }
 
-    if not meets_throughout(calendar, span) {
+    if not meets_throughout(calendar, line.span) {
       message = "this extra class is outside the term, on a closed day or canceled"
-      mistakes.push(Remark { place, message })
+      mistakes.push(Remark { place: line.place, message })
     }
   }
 
@@ -92,7 +91,7 @@ pub fn parse(file: Str, text: Str) -> CalendarFile {
     calendar,
     periods: draft.periods,
     titles: draft.titles,
-    days_off: draft.days_off,
+    dated_lines: draft.dated_lines,
     due_lines: draft.due_lines,
   }
 }
@@ -125,17 +124,14 @@ fn Draft.read_line(edit self, line: Str, place: Place) {
 
   value = after_colon else fail unknown_label()
   match words {
-    ["term"] => @add_period(term_name, value)
+    ["term"] => @add_period(term_name, :term, value, place)
     ["meets"] => set_weekdays(edit @meets_on, value, place)
     ["weekend"] => set_weekdays(edit @weekend, value, place)
-    ["closed"] => @days_off.closed.push((@read_days_off(value), place))
-    ["closed", ..] => {
-      @add_period(grammar.parse_name(words[1..].join(" ")), value)
-      @days_off.closed.push((@read_days_off(value), place))
-    }
-    ["period", ..] => @add_period(grammar.parse_name(words[1..].join(" ")), value)
-    ["no", "class"] => @days_off.no_class.push((@read_days_off(value), place))
-    ["extra", "class"] => @extra_classes.push((parse_dates(value).0, place))
+    ["closed"] => @dated_lines.push(parse_line(:closed, value, place))
+    ["closed", ..] => @add_period(grammar.parse_name(words[1..].join(" ")), :closed, value, place)
+    ["period", ..] => @add_period(grammar.parse_name(words[1..].join(" ")), :period, value, place)
+    ["no", "class"] => @dated_lines.push(parse_line(:no_class, value, place))
+    ["extra", "class"] => @dated_lines.push(parse_line(:extra_class, value, place))
     else => fail unknown_label()
   }
 }
@@ -166,17 +162,21 @@ fn Draft.add_due_line(edit self, line: Str, place: Place) {
   @due_lines[name] = DueLine { day, place }
 }
 
-fn Draft.add_period(edit self, name: Str, value: Str) {
+fn Draft.add_period(edit self, name: Str, kind: LineKind, value: Str, place: Place) {
   @check_is_undated(name)
-  (span, title) = parse_dates(value)
-  @periods[name] = span
-  if title is some(text) { @titles[name] = text }
+  line = parse_line(kind, value, place)
+  @periods[name] = line.span
+  if line.title is some(text) { @titles[name] = text }
+  @dated_lines.push(line)
 }
 
-fn Draft.read_days_off(edit self, value: Str) -> Span {
+fn Draft.lines_of(self, kind: LineKind) -> List<DatedLine> {
+  @dated_lines.filter(line => line.kind == kind)
+}
+
+fn parse_line(kind: LineKind, value: Str, place: Place) -> DatedLine {
   (span, title) = parse_dates(value)
-  if title is some(text) { @days_off.titled.push((span, text)) }
-  span
+  DatedLine { kind, span, title, place }
 }
 
 fn set_weekdays(edit setting: (List<Weekday>, Place)?, value: Str, place: Place) {

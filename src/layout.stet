@@ -1,5 +1,6 @@
 // Writes the plan's rows in order of date.
 import ./calendar { Calendar }
+import ./calendar_file
 import ./course { Course }
 import ./days { Day, Span }
 import ./handout { Piece }
@@ -159,7 +160,7 @@ fn field_text(course: Course, term: Term, row: Row, field: Field) -> Text {
   match field {
     :day(style) => wording.day_text(row.day, style)
     :number => if row.number is some(number) { "{number}" } else { "" }
-    :title => term.days_off.title_on(row.day) else "No class"
+    :title => calendar_file.day_off_title(term.dated_lines, row.day) else "No class"
     :due => row.due.map(deadline => due_text(course, deadline)).join(", ")
   }
 }

@@ -1,5 +1,6 @@
 // Finds dates in one term that are valid, but that the instructor may not want.
 import ./calendar { Calendar }
+import ./calendar_file { DatedLine }
 import ./course { Course }
 import ./days { Day, Span }
 import ./phrase { Step }
@@ -98,7 +99,7 @@ spec fn is_in_a_crowd(due: [Day], rule: PileRule, at: Int) -> Bool {
 // Likely slips, a kind at a time. None of them stops a run.
 pub fn worth_a_look(course: Course, term: Term) -> List<Text> {
   odd_dates(course, term)
-    + far_holidays(term)
+    + wrong_years(term)
     + idle_cancellations(term)
     + weekdays_outside_term(course, term)
     + due_before_assigned(course, term)
@@ -143,20 +144,32 @@ fn is_closed_by_chance(calendar: Calendar, last_step: Step, day: Day) -> Bool {
   }
 }
 
-// A closed date that's further than this from the term may have the wrong year.
+// Dates that are further than this from the term may have the wrong year.
 const near_days = 60
 
-fn far_holidays(term: Term) -> List<Text> {
-  Span { first, last } = term.calendar.term
-  term.days_off.closed
-    .filter(((span, _)) => span.last < first - near_days or span.first > last + near_days)
-    .map(((_, place)) => "{place}: this closed date is far from the term")
+// So may one end of a range with more days than this.
+const year_days = 366
+
+fn wrong_years(term: Term) -> List<Text> {
+  term.dated_lines.filter_map(
+    line => some("{line.place}: {try doubt_of_year(line, term.calendar.term)}")
+  )
+}
+
+fn doubt_of_year(line: DatedLine, term: Span) -> Str? {
+  Span { first, last } = line.span
+  is_far = last < term.first - near_days or first > term.last + near_days
+  match line.kind {
+    :closed if is_far => "this closed date is far from the term"
+    :period if is_far => "this period is far from the term"
+    else => if last - first + 1 > year_days { "this range is longer than a year" } else { none }
+  }
 }
 
 fn idle_cancellations(term: Term) -> List<Text> {
-  term.days_off.no_class
-    .filter(((span, _)) => not has_usual_class_day(term.calendar, span))
-    .map(((_, place)) => "{place}: this cancels no class")
+  term.dated_lines
+    .filter(line => line.kind is :no_class and not has_usual_class_day(term.calendar, line.span))
+    .map(line => "{line.place}: this cancels no class")
 }
 
 // A day that's closed as well still counts.

@@ -56,7 +56,7 @@ test "what's worth a look in 200 generated courses is the model's, and of every 
 test "a wrong year on any kind of line is pointed out as the model does" {
   var all = List<Text>()
   course = course_of([])
-  for seed in 0..200 {
+  for seed in 0..400 {
     semester = draw.mistyped_semester(u64(seed))
     slips = model_report.calendar_slips(semester, "cal")
     expect worth_a_look(course, term_of(course, semester.text())) == slips

@@ -1,6 +1,6 @@
 // A course laid onto one calendar.
 import ./calendar { Calendar }
-import ./calendar_file { CalendarFile, DaysOff, DueLine }
+import ./calendar_file { CalendarFile, DatedLine, DueLine }
 import ./course { Course }
 import ./days { Day, Span }
 import ./dependencies { Circle, Event, Events, depends_on, is_circular }
@@ -17,7 +17,7 @@ pub data Term {
   calendar: Calendar,
   periods: List<Span>,
   titles: Map<Text, Text>,
-  days_off: DaysOff,
+  dated_lines: List<DatedLine>,
   set_days: Map<Text, Day>,  // where the calendar sets deadlines, before any move
   dates: Dates,
   placement: Placement,  // empty if there's no plan, or its lessons don't fit
@@ -138,7 +138,7 @@ pub fn Term.new(course: Course, source: CalendarFile) -> Term {
     calendar: source.calendar,
     periods: source.periods.values(),
     titles: source.titles,
-    days_off: source.days_off,
+    dated_lines: source.dated_lines,
     set_days,
     dates,
     placement: placed,
