@@ -480,6 +480,43 @@ test "points out a term or a period of more than 366 days" with scenarios {
   })
 }
 
+test "points out a holiday at the start or the end of a range that isn't all closed"
+    with scenarios {
+  days_off = """
+    closed: 2027-01-18
+    closed break: 2027-03-08 to 2027-03-12
+    period finals: 2027-04-26 to 2027-04-30
+    closed: 2027-04-30
+    """
+  lines: List<Text> = [
+    `{{the first day of week 2}}`,
+    `{{the start of week 2}}`,
+    `{{Monday of week 2}}`,
+    `{{the end of week 2}}`,
+    `{{the start of week 2, stay if closed}}`,
+    `{{start of the break}}`,
+    `{{end of finals}}`,
+    `{{the second day of week 2}}`,
+  ]
+  scenarios.run(main, autostart: false, () => {
+    write_file("spring.txt", plain_spring + days_off)
+    write_file("in/a.md", lines.join("\n"))
+    expected = """
+      Schedule: none
+
+      Pile-ups: none
+
+      Worth a look:
+        a.md:1: Monday, January 18 is a closed day
+        a.md:2: Monday, January 18 is a closed day
+        a.md:3: Monday, January 18 is a closed day
+        a.md:7: Friday, April 30 is a closed day
+
+      """
+    expect run_command("in -c spring.txt") == CommandResult { stdout: expected }
+  })
+}
+
 test "points out a weekday outside the term, and work that's due too soon" with scenarios {
   lines: List<Text> = [
     `Read chapter 1 by {{Monday of week 1}}.`,
