@@ -114,6 +114,37 @@ fn strays(edit rng: Rng, term: Run) -> List<Run> {
   })
 }
 
+// A mended course that names days of several ranges, in every way that counts within one.
+pub fn counted_days(seed: u64) -> Model {
+  var rng = random.new(seed)
+  drawn = semester(edit rng, 0)
+  ranges: List<When> = [
+    When { words: [], base: :term },
+    When { words: [], base: :recess },
+    When { words: [], base: :finals },
+    When { words: [], base: :week(1 + rng.below(4)) },
+    When { words: [:last_week], base: :term },
+    When { words: [:week], base: :recess },
+    When { words: [:start], base: :recess },
+  ]
+  var ways: List<Words> = [:start, :end]
+  for n in 1..=7 {
+    ways += [:nth(n, :day), :nth_to_last(n, :day), :nth(1, :weekday(n - 1))]
+  }
+
+  whens = ranges.flat_map(range => ways.map(way => When { ..range, words: [way] + range.words }))
+  events = List.filled_by(whens.size, id => Event {
+    id,
+    when: whens[id],
+    until: none,
+    if_closed: if one_in(edit rng, 8) { Move.all[rng.below(3)] } else { none },
+    is_deadline: false,
+    assigned: none,
+  })
+
+  Model { semester: drawn, events }.mended()
+}
+
 // A calendar in which any line may have the wrong year at one end or both.
 pub fn mistyped_semester(seed: u64) -> Semester {
   var rng = random.new(seed)

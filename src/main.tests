@@ -1179,13 +1179,13 @@ test "a generated course gets the model's report and handouts" (seed: u64) with 
     expect section(report, "Not compared, as the previous calendar lacks a date")
       == model_report.not_compared(now, was)
 
-    // The model leaves out closed days and deadlines outside the calendar, which come first.
+    // The model leaves out deadlines outside the calendar, which come second.
     looks = section(report, "Worth a look")
-    unmodeled = looks.count(
-      line => line.ends_with(" is a closed day") or line.ends_with(", outside the term")
-    )
-    expect looks[unmodeled..]
-      == model_report.calendar_slips(now.semester, "spring")
+    unmodeled = looks.filter(line => line.ends_with(", outside the term"))
+    expect looks
+      == model_report.closed_days(now, "b/x.md")
+        + unmodeled
+        + model_report.calendar_slips(now.semester, "spring")
         + model_report.mark_slips(now, "b/x.md")
     expect read_file("out/a/x.md") == now.filled() and read_file("out/b/x.md") == now.filled()
     expect read_file("in/a/x.md") == handouts[0] and read_file("in/b/x.md") == handouts[1]

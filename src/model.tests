@@ -57,17 +57,15 @@ pub fn Semester.text(self) -> Text {
 
 pub type Unit = day | working_day | teaching_day | meeting | weekday(Int)
 
+pub fn Semester.has_closed_line(self, day: Int) -> Bool {
+  is_in(@closed, day) or (@recess is some(run) and run.first <= day <= run.last)
+}
+
 pub fn Semester.counts(self, unit: Unit, day: Int) -> Bool {
   match unit {
     :day => true
     :weekday(weekday) => day.floor_mod(7) == weekday
-    :working_day => {
-      if is_in(@closed, day) or (@recess is some(run) and run.first <= day <= run.last) {
-        return false
-      }
-
-      is_in(@extra, day) or not @weekend.has(day)
-    }
+    :working_day => not @has_closed_line(day) and (is_in(@extra, day) or not @weekend.has(day))
     :teaching_day => @term.first <= day <= @term.last and @counts(:working_day, day)
     :meeting => @counts(:teaching_day, day)
       and (is_in(@extra, day) or (@meets.has(day.floor_mod(7)) and not is_in(@canceled, day)))

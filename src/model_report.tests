@@ -163,6 +163,39 @@ pub fn natural(day: Int) -> Text {
   "{weekdays[day.floor_mod(7)]}, {time.month_names[date.month - 1]} {date.day}"
 }
 
+// The marks that land on a closed day by chance, in the handout that defines the events.
+pub fn closed_days(now: Model, file: Str) -> List<Text> {
+  var found = List<Text>()
+  for at, event in now.events {
+    run = now.date(event) else panic("it was mended")
+    if event.if_closed is none
+        and run.first == run.last
+        and is_by_chance(now, event.when, run.first) {
+      found.push("{file}:{at + 1}: {natural(run.first)} is a closed day")
+    }
+  }
+
+  found
+}
+
+fn is_by_chance(now: Model, when: When, day: Int) -> Bool {
+  semester = now.semester
+  if semester.counts(:working_day, day) { return false }
+
+  last_step = when.words.first() else return false
+  match last_step {
+    :start | :end | :nth(_, :day) | :nth_to_last(_, :day) => {
+      range = now.find(When { ..when, words: when.words[1..] }) else panic("the day is in it")
+      semester.has_closed_line(day) and not semester.all(:working_day, range).is_empty()
+    }
+    :weeks_after(_) | :weeks_before(_) => true
+    :after(_, unit) | :before(_, unit) | :on_or_after(_, unit) | :on_or_before(_, unit) =>
+      unit is :day or semester.has_closed_line(day)
+    :nth(_, _) | :nth_to_last(_, _) => semester.has_closed_line(day)
+    :nth_week(_) | :last_week | :week => false
+  }
+}
+
 // The words for the weekday and the week, if this is just a weekday of one of the term's weeks.
 fn weekday_and_week(when: When) -> (Words, Words)? {
   words = match when.base {

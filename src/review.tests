@@ -75,6 +75,13 @@ test "a wrong year on any kind of line is pointed out as the model does" {
   expect all.count(slip => slip.ends_with("this period is far from the term")) >= 5
 }
 
+test "however a day of a range is named, it's pointed out as the model does" (seed: u64) {
+  now = draw.counted_days(seed)
+  course = course_of(now.handouts())
+  expect odd_dates(course, term_of(course, now.semester.text()))
+    == model_report.closed_days(now, "2")
+}
+
 type Small = Int where 0 <= it <= 20
 
 test "a deadline is in one pile if a crowded window holds it, and otherwise in none" (
