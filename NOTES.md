@@ -10,6 +10,9 @@ The spec and the tickets leave these open. Each has the answer that the program 
 - **Does last term's extension change which deadline is "the one before"?** Yes. The ticket says that
   such a line "changes only where its work ends", but also that the other rules for where work starts
   stay. So a deadline that was extended past another still counts its old time from that other.
+- **Is `Monday of the break` worth a look?** Yes, as any weekday on a `closed` line's date is. The
+  ticket lets off a range that's all closed only for its start, its end and a counted day, which is
+  taken to mean one like `second day of the break`.
 
 ## Rules that must always hold
 1. A named event has the same date in every handout.
@@ -73,6 +76,8 @@ The spec and the tickets leave these open. Each has the answer that the program 
   term's first day.
 - For "Worth a look", a weekday of one of the term's weeks gives the week by its number, or as the
   last. So "Monday of the week of meeting 1" isn't pointed out.
+- Only a mark for a single day can be closed by chance, so the ends of `start of week 2 to end of week 3`
+  aren't pointed out. Nor is an `assigned` date.
 - A `no class` line is never called far from the term. One of more than 366 days is called long, even
   if it's also listed as canceling no class.
 - Nothing in the report changes the exit code.

@@ -3,7 +3,7 @@ import ./calendar { Calendar }
 import ./calendar_file { DatedLine }
 import ./course { Course }
 import ./days { Day, Span }
-import ./phrase { Step }
+import ./phrase { Phrase, Route }
 import ./remark { Remark }
 import ./term { Deadline, Term }
 import ./wording
@@ -114,8 +114,7 @@ fn odd_dates(course: Course, term: Term) -> List<Text> {
       if timing.if_closed is none
           and term.lookup(timing.phrase) is some(date)
           and date.is_one_day()
-          and timing.phrase.start.steps.last() is some(step)
-          and is_closed_by_chance(term.calendar, step, date.first) {
+          and is_closed_by_chance(term, timing.phrase.start, date.first) {
         found.push("{mark.place}: {wording.span_text(date)} is a closed day")
       }
     }
@@ -135,13 +134,23 @@ fn odd_dates(course: Course, term: Term) -> List<Text> {
 }
 
 // "Saturday of week 3" and "start of the break" are closed on purpose.
-fn is_closed_by_chance(calendar: Calendar, last_step: Step, day: Day) -> Bool {
+fn is_closed_by_chance(term: Term, route: Route, day: Day) -> Bool {
+  calendar = term.calendar
+  last_step = route.steps.last() else return false
   match last_step {
     :after(_, :any_day) | :before(_, :any_day) => not calendar.is_open(day)
+    :nth(_, :any_day) | :nth_last(_, :any_day) => calendar.is_holiday(day)
+      and calendar.nth(1, :working_day, counted_in(term, route)) is not none
     :after(_, kind) | :before(_, kind) | :nth(_, kind) | :nth_last(_, kind) =>
       kind is :weekday(_) and calendar.is_holiday(day)
     :nth_week(_) | :whole_week | :on(_) => false
   }
+}
+
+// The range that the route's last step starts from, as week 2 is in "start of week 2".
+fn counted_in(term: Term, route: Route) -> Span {
+  rest = Route { ..route, steps: route.steps[..route.steps.size - 1] }
+  term.lookup(Phrase { start: rest, end: rest }) else panic("a route with a date has one all along")
 }
 
 // Dates that are further than this from the term may have the wrong year.
