@@ -56,13 +56,23 @@ fn folders_around(folder: io.Folder, name: Str) -> List<Subfolder> {
   found
 }
 
-pub fn overlap(a: Path, b: Path) -> Bool {
+pub fn overlap(out: Path, input: Path) -> Bool {
   claim if succeeds and not result {
-    io.is_within(path: a, folder: b) returned false
-      and io.is_within(path: b, folder: a) returned false
+    (io.is_within(path: out, folder: input) returned false
+        and io.is_within(path: input, folder: out) returned false)
+      or (io.is_within failed _ and can_be_nameless(path: input) returned true)
   }
 
-  io.is_within(a, b) or io.is_within(b, a)
+  (io.is_within(out, input) or io.is_within(input, out)) catch e {
+    // Asking where a file is, when no folder has it, is denied. A named pipe gets a real answer.
+    if e.reason is :denied and can_be_nameless(input) { false } else { fail e }
+  }
+}
+
+// A pipe, as from bash's <(…), or a file that was removed while open, as a here-document's may be.
+fn can_be_nameless(path: Path) -> Bool {
+  file_details.metadata(path, follow: true) is some(found)
+    and (found.kind is :pipe or found.links == 0)
 }
 
 // The files that would have lost their marks, as they do if the two folders are swapped.

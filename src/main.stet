@@ -34,10 +34,10 @@ type OutOverlapsInput {}
 
 fn check_out(options: Options) {
   claim if succeeds and options.out is some(out) {
-    files.overlap(a: out.path(), b: options.handouts.path()) returned false
-      and files.overlap(a: out.path(), b: options.calendar.path()) returned false
+    files.overlap(out: out.path(), input: options.handouts.path()) returned false
+      and files.overlap(out: out.path(), input: options.calendar.path()) returned false
       and if options.previous is some(previous) {
-        files.overlap(a: out.path(), b: previous.path()) returned false
+        files.overlap(out: out.path(), input: previous.path()) returned false
       }
   }
 
