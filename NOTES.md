@@ -5,8 +5,6 @@ The spec and the tickets leave these open. Each has the answer that the program 
 - **Can a `due` line break a circle?** No. The ticket sets the date "whatever its mark's phrase says",
   but rule 4 outranks it. So the circle is still reported, and a deadline whose phrase is in it or
   leads into it gets no date from its line.
-- **Should the mistake for a calendar line of no known kind list `due` among the kinds?** It doesn't,
-  since rule 15 keeps its words as they were. A bad line that begins with "due" has its own message.
 - **Does last term's extension change which deadline is "the one before"?** Yes. The ticket says that
   such a line "changes only where its work ends", but also that the other rules for where work starts
   stay. So a deadline that was extended past another still counts its old time from that other.
@@ -36,7 +34,6 @@ The spec and the tickets leave these open. Each has the answer that the program 
 13. A deadline that a `due` line sets has the same date everywhere that it's shown.
 14. A `due` line affects only the term whose calendar has it. If its phrase gives a day in both terms,
     a deadline's own `due` line never changes whether its work starts at that phrase's event.
-15. Calendars with no `due` line give the answers that they gave before there were such lines.
 
 ## Other rules
 - Names ignore case, spacing and "the". One can't hold the word "to", or read as a phrase like

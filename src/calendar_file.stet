@@ -138,7 +138,8 @@ fn Draft.read_line(edit self, line: Str, place: Place) {
 
 fn unknown_label() -> Unreadable {
   Unreadable {
-    message: "expected term, meets, weekend, closed, period, no class or extra class, and a colon",
+    message: "expected term, meets, weekend, closed, period, no class, extra class or due, "
+      + "and a colon",
   }
 }
 

@@ -41,7 +41,7 @@ test "reports every bad line" {
     `cal:1: these dates end before they start`,
     `cal:2: "munday" isn't a weekday`,
     `cal:3: "2027-03-08 - 2027-03-12" isn't a date such as 2027-01-11`,
-    `cal:4: expected term, meets, weekend, closed, period, no class or extra class, and a colon`,
+    `cal:4: expected term, meets, weekend, closed, period, no class, extra class or due, and a colon`,
     `cal:5: "week 9" can't be a name, as it means something else in a mark`,
     `cal:7: "finals" already has dates`,
     `cal:8: expected a quote at the end of the line`,
