@@ -2,9 +2,6 @@
 
 ## Open questions
 The spec and the tickets leave these open. Each has the answer that the program gives today.
-- **Can a `due` line break a circle?** No. The ticket sets the date "whatever its mark's phrase says",
-  but rule 4 outranks it. So the circle is still reported, and a deadline whose phrase is in it or
-  leads into it gets no date from its line.
 - **Does last term's extension change which deadline is "the one before"?** Yes. The ticket says that
   such a line "changes only where its work ends", but also that the other rules for where work starts
   stay. So a deadline that was extended past another still counts its old time from that other.
@@ -17,7 +14,8 @@ The spec and the tickets leave these open. Each has the answer that the program 
 2. A deadline moves only if it lands on a closed day, only in the direction that I declared, and no
    further than the nearest open day.
 3. A date that depends on a deadline follows it to where it moved.
-4. A circular definition is reported, and nothing in the circle or depending on it gets a date.
+4. A circular definition is reported, and nothing in the circle or depending on it gets a date. A
+   `due` line can't break a circle, so a deadline that's in one or depends on one gets no date from it.
 5. "The fifth meeting" is the fifth time that the class really meets, and never a holiday.
 6. I'm told of every pile-up, change of order and loss of working time, even a loss that's caused by
    a deadline that last term's calendar can't date.
