@@ -229,10 +229,6 @@ fn is_before_phrase(term: Term, event: Day, timing: Timing, due: Day) -> Bool {
 
   outcome = Timing { ..timing, is_deadline: false }.outcome(term.calendar, term.dates)
   given = if outcome is some(:dated(date)) and date.is_one_day() { some(date) } else { none }
-  prove if term.lookup(timing.phrase) is some(landed) and landed.is_one_day() {
-    is_settled(term.calendar, landed.first, timing.if_closed else :stay, given)
-  }
-
   event < (given?.last else due)
 }
 
