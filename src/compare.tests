@@ -114,15 +114,6 @@ test "every change of order and loss of time is the model's, across two calendar
   expect working_time(course, term, term) == WorkingTime {}
 }
 
-test "the drawn courses often have something to report" {
-  drawn = List.filled_by(200, seed => draw.mended_terms(u64(seed)))
-  expect drawn.count(((now, was)) => not model_report.order_changes(now, was).is_empty()) >= 20
-  expect drawn.count(((now, was)) => not model_report.less_time(now, was).is_empty()) >= 20
-  expect drawn.count(((now, was)) => not model_report.not_compared(now, was).is_empty()) >= 20
-  expect drawn.count(((now, _)) => not model_report.piles(now, 2, 3).is_empty()) >= 20
-  expect drawn.count(((now, _)) => not model_report.set_notes(now).is_empty()) >= 20
-}
-
 const lessons =
   `{{lesson: a}}{{lesson: b}}{{lesson: c, optional}}{{lesson: guest = Monday of week 3}}`
     + `{{spare row}}{{end plan}}{{deadline x = 7 days after b}}{{deadline y = day after guest}}`

@@ -2,6 +2,8 @@
 // all courses would be circular, and nearly all calendars refused.
 import random { Rng }
 import ./model { Base, Event, Model, Move, Row, Run, Semester, Unit, Weekend, When, Words }
+import ./model_plan
+import ./model_report
 
 // A course on a spring calendar, and the same course on the fall one before it.
 pub fn two_terms(seed: u64) -> (Model, Model) {
@@ -243,4 +245,33 @@ fn words(edit rng: Rng) -> Words {
     12 => :weeks_before(n)
     else => :after(n, unit)
   }
+}
+
+test "the drawn courses often have something to report" {
+  drawn = List.filled_by(200, seed => mended_terms(u64(seed)))
+  expect drawn.count(((now, was)) => not model_report.order_changes(now, was).is_empty()) >= 20
+  expect drawn.count(((now, was)) => not model_report.less_time(now, was).is_empty()) >= 20
+  expect drawn.count(((now, was)) => not model_report.not_compared(now, was).is_empty()) >= 20
+  expect drawn.count(((now, _)) => not model_report.piles(now, 2, 3).is_empty()) >= 20
+  expect drawn.count(((now, _)) => not model_report.set_notes(now).is_empty()) >= 20
+}
+
+test "the drawn plans often fit, with lessons dropped or meetings to spare, and often don't" {
+  drawn = List.filled_by(100, seed => planned_terms(u64(seed)))
+  fitting = drawn.filter(((now, _)) => model_plan.fits(now))
+  expect 30 <= fitting.size <= 80
+  expect fitting.count(((now, _)) => not model_plan.dropped(now).is_empty()) >= 10
+  expect fitting.count(((now, _)) => not model_plan.spare_meetings(now).is_empty()) >= 10
+  expect fitting.count(((_, was)) => was.flow() is none) >= 5
+  expect fitting.count(((now, was)) => not model_report.less_time(now, was).is_empty()) >= 5
+}
+
+test "some drawn plans drop the lesson that a deadline follows" {
+  drawn = List.filled_by(200, seed => planned_terms(u64(seed)).0)
+  expect drawn.count(
+    now => model_plan.fits(now)
+      and now.events.any(
+        event => event.when.base is :event(id) and model_plan.dropped(now).has("e{id}")
+      )
+  ) >= 3
 }

@@ -1216,23 +1216,3 @@ test "a generated plan is laid out and compared as the model's is" (seed: u64) w
       == model_report.not_compared(now, was)
   })
 }
-
-test "the drawn plans often fit, with lessons dropped or meetings to spare, and often don't" {
-  drawn = List.filled_by(100, seed => draw.planned_terms(u64(seed)))
-  fitting = drawn.filter(((now, _)) => model_plan.fits(now))
-  expect 30 <= fitting.size <= 80
-  expect fitting.count(((now, _)) => not model_plan.dropped(now).is_empty()) >= 10
-  expect fitting.count(((now, _)) => not model_plan.spare_meetings(now).is_empty()) >= 10
-  expect fitting.count(((_, was)) => was.flow() is none) >= 5
-  expect fitting.count(((now, was)) => not model_report.less_time(now, was).is_empty()) >= 5
-}
-
-test "some drawn plans drop the lesson that a deadline follows" {
-  drawn = List.filled_by(200, seed => draw.planned_terms(u64(seed)).0)
-  expect drawn.count(
-    now => model_plan.fits(now)
-      and now.events.any(
-        event => event.when.base is :event(id) and model_plan.dropped(now).has("e{id}")
-      )
-  ) >= 3
-}
