@@ -7,23 +7,36 @@ import ./helpers { escaped, short_term, spring_text }
 import ./model_plan
 import ./model_report
 
-const proposal = `Due {{deadline proposal = Monday of week 2, later if closed}}.`
+const plain_spring = "term: 2027-01-11 to 2027-04-23\nmeets: Monday, Wednesday\n"
+const plain_fall = "term: 2026-08-31 to 2026-12-11\nmeets: Monday, Wednesday\n"
+const tuesday_fall = "term: 2026-08-31 to 2026-12-11\nmeets: Tuesday, Thursday\n"
 
-fn with_course(scene: fn()) {
-  scenarios.run(
-    main,
-    autostart: false,
-    files: [
-      ("spring", spring_text),
-      ("in/project/proposal.md", proposal),
-      ("in/syllabus.md", `{{kickoff = first meeting}}, then {{proposal, short}}.`),
-    ],
-    scene,
-  )
+// Six meetings, which is one more than `short_term` has.
+const short_fall = "term: 2026-09-01 to 2026-09-17\nmeets: Tuesday, Thursday\n"
+
+// The name and the lines of each.
+type Handouts = List<(Text, List<Text>)>
+
+// Runs the scene with the handouts in the folder `in`, and the calendars in spring.txt and
+// fall.txt.
+fn with_course(handouts: Handouts, spring: Str = plain_spring, fall: Str? = none, scene: fn()) {
+  scenarios.run(main, autostart: false, () => {
+    for (name, lines) in handouts { write_file("in/" + name, lines.join("\n")) }
+    write_file("spring.txt", spring)
+    if fall is some(text) { write_file("fall.txt", text) }
+    scene()
+  })
 }
 
+const proposal = `Due {{deadline proposal = Monday of week 2, later if closed}}.`
+
+const project: Handouts = [
+  ("project/proposal.md", [proposal]),
+  ("syllabus.md", [`{{kickoff = first meeting}}, then {{proposal, short}}.`]),
+]
+
 test "prints the schedule" with scenarios {
-  with_course(() => {
+  with_course(project, spring_text, () => {
     expected = """
       Schedule:
         Monday, January 11   kickoff       syllabus.md:1
@@ -32,24 +45,24 @@ test "prints the schedule" with scenarios {
       Pile-ups: none
 
       """
-    expect run_command("in -c spring") == CommandResult { stdout: expected }
+    expect run_command("in -c spring.txt") == CommandResult { stdout: expected }
   })
 }
 
 test "passes over hidden files and backups, and names files that aren't text" with scenarios {
-  with_course(() => {
+  with_course(project, spring_text, () => {
     for name in [".swap", "project/.swap", "syllabus.md~"] { write_file("in/" + name, proposal) }
     write_file("in/latin1.csv", concat([`{{proposal}}`, [0xe9]]))
-    result = run_command("in -c spring")
+    result = run_command("in -c spring.txt")
     expect result.exit_code == 0
     expect result.stdout.ends_with("\nNot UTF-8 text, so not searched for marks:\n  latin1.csv\n")
   })
 }
 
 test "a mistake in a mark or a calendar exits with 1, and a missing file with 2" with scenarios {
-  with_course(() => {
+  with_course(project, spring_text, () => {
     write_file("in/loop.md", `{{a = a}}`)
-    expect run_command("in -c spring") == CommandResult {
+    expect run_command("in -c spring.txt") == CommandResult {
       exit_code: 1,
       stderr: "loop.md:1: circular definition: a -> a\nloop.md:1: this depends on \"a\", which has no date\n",
     }
@@ -63,10 +76,10 @@ test "a mistake in a mark or a calendar exits with 1, and a missing file with 2"
 }
 
 test "writes the dated handouts, copies the rest and leaves the originals" with scenarios {
-  with_course(() => {
+  with_course(project, spring_text, () => {
     picture = concat([[0, 1], `{{proposal}}`])
     write_file("in/logo.png", picture)
-    expect run_command("in -c spring -o out").stdout.ends_with("\nWrote 3 files to out\n")
+    expect run_command("in -c spring.txt -o out").stdout.ends_with("\nWrote 3 files to out\n")
     expect read_file("out/project/proposal.md") == "Due Tuesday, January 19."
     expect read_file("out/syllabus.md") == "Monday, January 11, then Jan 19."
     expect read_file_bytes("out/logo.png") == picture
@@ -75,22 +88,22 @@ test "writes the dated handouts, copies the rest and leaves the originals" with 
 }
 
 test "one bad mark stops every file from being written" with scenarios {
-  with_course(() => {
+  with_course(project, spring_text, () => {
     write_file("in/z.md", each(`{{a = a}}`, `{{meeting 99}}`, `{{`))
-    expect run_command("in -c spring -o out").exit_code == 1
+    expect run_command("in -c spring.txt -o out").exit_code == 1
     expect read_file("out/syllabus.md") is none
   })
 }
 
 test "refuses to write over its inputs" with scenarios {
-  with_course(() => {
+  with_course(project, spring_text, () => {
     write_file("term/calendar", spring_text)
     command = each(
-      "in -c spring -o ./in",
-      "in -c spring -o in/out",
-      "in -c spring -o .",
+      "in -c spring.txt -o ./in",
+      "in -c spring.txt -o in/out",
+      "in -c spring.txt -o .",
       "in -c term/calendar -o term",
-      "in -c spring -p term/calendar -o term",
+      "in -c spring.txt -p term/calendar -o term",
     )
     expect run_command(command) == CommandResult {
       exit_code: 2,
@@ -102,73 +115,71 @@ test "refuses to write over its inputs" with scenarios {
 }
 
 test "names a file that an earlier run left, and keeps it" with scenarios {
-  with_course(() => {
+  with_course(project, spring_text, () => {
     write_file("out/old.md", "May 1")
-    expect run_command("in -c spring -o out").stdout
+    expect run_command("in -c spring.txt -o out").stdout
       .ends_with("perhaps with old dates:\n  old.md\n")
     expect read_file("out/old.md") == "May 1"
   })
 }
 
 test "a disk that fills up leaves the earlier handouts" with scenarios {
-  with_course(() => {
+  with_course(project, spring_text, () => {
     write_file("out/project/proposal.md", "earlier")
     write_file("in/z.md", "long ".repeat(10_000))
     main_host().edit_disk(disk => { disk.free_bytes = 20_000 })
-    expect run_command("in -c spring -o out").exit_code == 2
+    expect run_command("in -c spring.txt -o out").exit_code == 2
     expect read_file("out/project/proposal.md") == "earlier"
   })
 }
 
 test "whatever fails, each file is old or new, and running it again mends them" with scenarios {
-  with_course(() => {
+  with_course(project, spring_text, () => {
     dated: List<(Text, Text)> = [
       ("out/project/proposal.md", "Due Tuesday, January 19."),
       ("out/syllabus.md", "Monday, January 11, then Jan 19."),
     ]
     for (name, _) in dated { write_file(name, "earlier") }
-    result = simulate(() => run_command("in -c spring -o out"))
+    result = simulate(() => run_command("in -c spring.txt -o out"))
     for (name, text) in dated {
       expect read_file(name) == text or (result.exit_code != 0 and read_file(name) == "earlier")
     }
 
     expect read_file("in/project/proposal.md") == proposal
-    expect run_command("in -c spring -o out").stdout.ends_with("\nWrote 2 files to out\n")
+    expect run_command("in -c spring.txt -o out").stdout.ends_with("\nWrote 2 files to out\n")
     for (name, text) in dated { expect read_file(name) == text }
   })
 }
 
 test "any prose reaches the written file exactly" (before: Text, after: Text) with scenarios {
-  with_course(() => {
+  with_course(project, spring_text, () => {
     // A NUL would make it a picture.
     (start, end) = ("\u{feff}" + before.replace("\0", "\r\n"), after.replace("\0", "\r"))
     (some(head), some(tail)) = (escaped(start), escaped(end)) else return
     write_file("in/a/b/prose.md", head + ` {{proposal, iso}} ` + tail)
-    expect run_command("in -c spring -o out").exit_code == 0
+    expect run_command("in -c spring.txt -o out").exit_code == 0
     expect read_file("out/a/b/prose.md") == "{start} 2027-01-19 {end}"
   })
 }
 
 test "two runs at once don't mix their dates" with scenarios {
-  with_course(() => {
-    write_file("fall", "term: 2026-08-31 to 2026-12-11\nmeets: Tuesday")
-    check_concurrent("in -c spring -o out", "in -c fall -o out")
+  with_course(project, spring_text, fall: "term: 2026-08-31 to 2026-12-11\nmeets: Tuesday", () => {
+    check_concurrent("in -c spring.txt -o out", "in -c fall.txt -o out")
   })
 }
 
 test "the command line says what a pile-up is" with scenarios {
-  with_course(() => {
+  with_course(project, spring_text, () => {
     write_file("in/quiz.md", `{{deadline quiz = 3 days after proposal}}`)
-    expect run_command("in -c spring").stdout.ends_with("Pile-ups: none\n")
-    expect run_command("in -c spring --pile-up-days 4").stdout
+    expect run_command("in -c spring.txt").stdout.ends_with("Pile-ups: none\n")
+    expect run_command("in -c spring.txt --pile-up-days 4").stdout
       .ends_with("Pile-ups:\n  January 19–22: proposal (Jan 19), quiz (Jan 22)\n")
-    expect run_command("in -c spring --pile-up 1").exit_code == 2
+    expect run_command("in -c spring.txt --pile-up 1").exit_code == 2
   })
 }
 
 test "compares with the previous term" with scenarios {
-  with_course(() => {
-    write_file("fall", "term: 2026-08-31 to 2026-12-11\nmeets: Monday, Wednesday")
+  with_course(project, spring_text, plain_fall, () => {
     write_file(
       "in/quiz.md",
       `{{deadline quiz = Tuesday of week 2}} {{deadline exam = end of finals}}`,
@@ -184,29 +195,24 @@ test "compares with the previous term" with scenarios {
         exam
 
       """
-    expect run_command("in -c spring -p fall").stdout.ends_with(expected)
+    expect run_command("in -c spring.txt -p fall.txt").stdout.ends_with(expected)
   })
 }
 
-const plain_spring = "term: 2027-01-11 to 2027-04-23\nmeets: Monday, Wednesday\n"
+const spring_with_break = plain_spring + "closed spring break: 2027-03-08 to 2027-03-12\n"
 
 // Only spring has the break that the draft is due after.
-fn with_draft_on(weekday: Str, scene: fn()) {
+fn draft_on(weekday: Str) -> Handouts {
   marks: List<Text> = [
     `Outline: {{deadline outline = Friday of week 2}}`,
     `Draft: {{deadline draft = the ` + weekday + ` after the spring break}}`,
     `Essay: {{deadline essay = Friday of week 9}}`,
   ]
-  scenarios.run(main, autostart: false, () => {
-    write_file("fall.txt", "term: 2026-08-31 to 2026-12-11\nmeets: Tuesday, Thursday\n")
-    write_file("spring.txt", plain_spring + "closed spring break: 2027-03-08 to 2027-03-12\n")
-    write_file("in/a.md", marks.join("\n"))
-    scene()
-  })
+  [("a.md", marks)]
 }
 
 test "tells of time lost to a deadline that the previous calendar can't date" with scenarios {
-  with_draft_on("Monday", () => {
+  with_course(draft_on("Monday"), spring_with_break, tuesday_fall, () => {
     expected = """
       Schedule:
         Friday, January 22  outline due  a.md:1
@@ -229,7 +235,7 @@ test "tells of time lost to a deadline that the previous calendar can't date" wi
 }
 
 test "a deadline with no old date takes no time from one on its own day" with scenarios {
-  with_draft_on("Friday", () => {
+  with_course(draft_on("Friday"), spring_with_break, tuesday_fall, () => {
     expected = """
       Schedule:
         Friday, January 22  outline due  a.md:1
@@ -252,13 +258,12 @@ test "a deadline with no old date takes no time from one on its own day" with sc
 }
 
 test "a deadline with no old date can't start work before the term does" with scenarios {
-  scenarios.run(main, autostart: false, () => {
-    write_file("spring.txt", plain_spring + "closed: 2027-01-18\nperiod orientation: 2027-01-04")
-    write_file("fall.txt", "term: 2026-08-31 to 2026-12-11\nmeets: Tuesday, Thursday\n")
-    write_file(
-      "in/a.md",
-      `Essay: {{deadline essay = Friday of week 2}}` + "\n" + `{{deadline survey = orientation}}`,
-    )
+  marks: List<Text> = [
+    `Essay: {{deadline essay = Friday of week 2}}`,
+    `{{deadline survey = orientation}}`,
+  ]
+  spring = plain_spring + "closed: 2027-01-18\nperiod orientation: 2027-01-04"
+  with_course([("a.md", marks)], spring, tuesday_fall, () => {
     expected = """
       Schedule:
         Monday, January 4   survey due  a.md:2
@@ -279,20 +284,13 @@ test "a deadline with no old date can't start work before the term does" with sc
   })
 }
 
-fn with_quiz(scene: fn()) {
-  scenarios.run(
-    main,
-    autostart: false,
-    files: [("spring.txt", plain_spring), ("in/a.md", `Quiz: {{deadline quiz = meeting 2}}`)],
-    scene,
-  )
-}
+const quiz: Handouts = [("a.md", [`Quiz: {{deadline quiz = meeting 2}}`])]
 
 // Little-endian, and only for ASCII.
 fn utf16(text: Str) -> List<u8> { text.bytes.flat_map(byte => [byte, 0]) }
 
 test "names each handout with marks that isn't UTF-8, and writes nothing" with scenarios {
-  with_quiz(() => {
+  with_course(quiz, () => {
     write_file("in/Essay.TXT", utf16(`Due {{deadline essay = meeting 5}}` + "\n"))
     write_file("in/fr/cv.tex", concat(["R", [0xe9], `sum`, [0xe9], ` {{quiz}}`]))
     advice = "this file has marks, but isn't UTF-8 text. Save it as UTF-8"
@@ -303,7 +301,7 @@ test "names each handout with marks that isn't UTF-8, and writes nothing" with s
 }
 
 test "copies and lists other files that aren't UTF-8" with scenarios {
-  with_quiz(() => {
+  with_course(quiz, () => {
     write_file("in/data.txt", utf16(`{1, 2}` + "\n"))
     write_file("in/scan.pdf", concat(["%PDF", [0], `{{`, [0]]))
     expected = """
@@ -348,7 +346,7 @@ test "in any encoding, a handout's mark is dated or the run is refused" (
   name = "b{ending.text}"
   prose = start.filter(byte => byte != '{')  // This stands for accents, or a byte-order mark.
   mark = ` {{quiz, iso}}`.bytes.flat_map(byte => List.filled(padding, u8(0)) + [byte])
-  with_quiz(() => {
+  with_course(quiz, () => {
     write_file("in/" + name, prose + mark)
     result = run_command("in -c spring.txt -o out")
     written = read_file_bytes("out/" + name)
@@ -371,9 +369,7 @@ test "a mark can follow LaTeX's line break or its brace" with scenarios {
     `\\\{{not a mark}} and \{{nor this}}`,
     `\\{{{demo = meeting 7}}}`,
   ]
-  scenarios.run(main, autostart: false, () => {
-    write_file("spring.txt", plain_spring)
-    write_file("in/a.tex", lines.join("\n"))
+  with_course([("a.tex", lines)], () => {
     expected = """
       Schedule:
         Wednesday, January 13  quiz          a.tex:2
@@ -405,9 +401,7 @@ test "points out days off that change nothing in the term" with scenarios {
     closed summer break: 2027-06-23 to 2027-06-30
     no class: 2027-04-26
     """
-  scenarios.run(main, autostart: false, () => {
-    write_file("spring.txt", plain_spring + days_off)
-    write_file("in/a.md", `Quiz: {{deadline quiz = meeting 3}}`)
+  with_course([("a.md", [`Quiz: {{deadline quiz = meeting 3}}`])], plain_spring + days_off, () => {
     expected = """
       Schedule:
         Monday, January 18  quiz due  a.md:1
@@ -434,9 +428,7 @@ test "points out periods and closed dates that keep last year's year" with scena
     period signup: 2026-11-11
     period catalog: 2024-01-01 to 2026-01-01
     """
-  scenarios.run(main, autostart: false, () => {
-    write_file("spring.txt", plain_spring + lines)
-    write_file("in/a.md", `{{review = meeting 5}}`)
+  with_course([("a.md", [`{{review = meeting 5}}`])], plain_spring + lines, () => {
     expected = """
       Schedule:
         Monday, March 29  review  a.md:1
@@ -462,9 +454,7 @@ test "points out a term or a period of more than 366 days" with scenarios {
     period lease: 2026-06-01 to 2027-06-01
     period grant: 2026-06-01 to 2027-06-02
     """
-  scenarios.run(main, autostart: false, () => {
-    write_file("spring.txt", calendar)
-    write_file("in/a.md", `{{review = meeting 5}}`)
+  with_course([("a.md", [`{{review = meeting 5}}`])], calendar, () => {
     expected = """
       Schedule:
         Monday, January 26  review  a.md:1
@@ -498,9 +488,7 @@ test "points out a holiday at the start or the end of a range that isn't all clo
     `{{end of finals}}`,
     `{{the second day of week 2}}`,
   ]
-  scenarios.run(main, autostart: false, () => {
-    write_file("spring.txt", plain_spring + days_off)
-    write_file("in/a.md", lines.join("\n"))
+  with_course([("a.md", lines)], plain_spring + days_off, () => {
     expected = """
       Schedule: none
 
@@ -525,9 +513,8 @@ test "points out a weekday outside the term, and work that's due too soon" with 
     `Quiz: {{deadline quiz = Wednesday of week 5, assigned week 5}}`,
     `Come on {{party}}. Grades follow by {{2 weeks after the end of term}}.`,
   ]
-  scenarios.run(main, autostart: false, () => {
-    write_file("spring.txt", "term: 2027-01-13 to 2027-04-21\nmeets: Monday, Wednesday\n")
-    write_file("in/a.md", lines.join("\n"))
+  spring = "term: 2027-01-13 to 2027-04-21\nmeets: Monday, Wednesday\n"
+  with_course([("a.md", lines)], spring, () => {
     expected = """
       Schedule:
         Wednesday, January 20   essay due  a.md:3
@@ -543,14 +530,6 @@ test "points out a weekday outside the term, and work that's due too soon" with 
 
       """
     expect run_command("in -c spring.txt") == CommandResult { stdout: expected }
-  })
-}
-
-fn with_plan(rows: [Text], scene: fn()) {
-  scenarios.run(main, autostart: false, () => {
-    write_file("spring.txt", short_term)
-    write_file("in/plan.md", rows.join("\n"))
-    scene()
   })
 }
 
@@ -572,8 +551,7 @@ test "lays out the plan, with its holidays and what's due" with scenarios {
     `Notes: {{deadline notes = interviews}}`,
     `Survey: {{deadline survey = 3 days before sketching}}`,
   ]
-  with_plan(rows, () => {
-    write_file("in/work.md", work.join("\n"))
+  with_course([("plan.md", rows), ("work.md", work)], short_term, () => {
     expected = """
       Schedule:
         Friday, January 8      survey due     work.md:4
@@ -619,7 +597,7 @@ test "a lesson that's held to a holiday is a mistake" with scenarios {
     `{{spare row}}{{this day}}: Studio`,
     `{{end plan}}`,
   ]
-  with_plan(rows, () => {
+  with_course([("plan.md", rows)], short_term, () => {
     expect run_command("in -c spring.txt -o out") == CommandResult {
       exit_code: 1,
       stderr: "plan.md:2: \"guest\" is held to Monday, January 18, which isn't a meeting\n",
@@ -636,8 +614,8 @@ test "a held lesson can't depend on a flowing one, even through a deadline" with
     `{{spare row}}{{this day}}: Studio`,
     `{{end plan}}`,
   ]
-  with_plan(rows, () => {
-    write_file("in/work.md", `Draft: {{deadline draft = the Friday after sketching}}`)
+  work = `Draft: {{deadline draft = the Friday after sketching}}`
+  with_course([("plan.md", rows), ("work.md", [work])], short_term, () => {
     stderr = """
       plan.md:1: circular definition: sketching -> critique -> draft -> sketching
       plan.md:2: the plan can't be laid out, as "critique" has no date
@@ -661,7 +639,7 @@ const crowded_plan: List<Text> = [
 ]
 
 test "drops the last optional lessons, and says which" with scenarios {
-  with_plan(crowded_plan, () => {
+  with_course([("plan.md", crowded_plan)], short_term, () => {
     expected = """
       Schedule:
         Monday, January 11     sketching   plan.md:1
@@ -692,8 +670,8 @@ test "drops the last optional lessons, and says which" with scenarios {
 }
 
 test "a deadline that needs a dropped lesson stops the run" with scenarios {
-  with_plan(crowded_plan, () => {
-    write_file("in/work.md", `Essay: {{deadline essay = the Friday after ethics}}`)
+  work = `Essay: {{deadline essay = the Friday after ethics}}`
+  with_course([("plan.md", crowded_plan), ("work.md", [work])], short_term, () => {
     expect run_command("in -c spring.txt -o out") == CommandResult {
       exit_code: 1,
       stderr: "work.md:1: this depends on \"ethics\", which this term drops\n",
@@ -704,7 +682,7 @@ test "a deadline that needs a dropped lesson stops the run" with scenarios {
 test "says how many too few meetings there are, if dropping can't suffice" with scenarios {
   rows =
     crowded_plan.map(row => row.replace("color, optional", "color").replace("y, optional", "y"))
-  with_plan(rows, () => {
+  with_course([("plan.md", rows)], short_term, () => {
     stderr = """
       plan.md:1: the term has 1 too few meetings for the plan's lessons
       plan.md:3: this depends on "history", which has no date
@@ -729,9 +707,7 @@ test "compares with the lessons as the previous calendar places them" with scena
     `Notes: {{deadline notes = interviews}}`,
     `Prototype: {{deadline prototype = testing, assigned sketching}}`,
   ]
-  with_plan(rows, () => {
-    write_file("fall.txt", "term: 2026-09-01 to 2026-09-17\nmeets: Tuesday, Thursday\n")
-    write_file("in/work.md", work.join("\n"))
+  with_course([("plan.md", rows), ("work.md", work)], short_term, short_fall, () => {
     expected = """
       Schedule:
         Monday, January 11     sketching      plan.md:1
@@ -766,18 +742,15 @@ const work_plan: List<Text> = [
   `Work plan: {{deadline work plan = a week after the proposal, later if closed}}`,
 ]
 
-// The due lines start at line 5 of spring.txt.
-fn with_due_lines(due_lines: Str, marks: [Text], scene: fn()) {
-  scenarios.run(main, autostart: false, () => {
-    write_file("spring.txt", plain_spring + "closed: 2027-01-18\nclosed: 2027-02-03\n{due_lines}\n")
-    write_file("in/a.md", marks.join("\n"))
-    scene()
-  })
-}
+// Lines that are added to this start at line 5.
+const two_holidays = plain_spring + "closed: 2027-01-18\nclosed: 2027-02-03\n"
 
 test "a due line sets a deadline in every handout, and others follow it" with scenarios {
-  with_due_lines("due proposal: 2027-01-29", work_plan, () => {
-    write_file("in/b.md", `{{proposal, short}}, then {{work plan, short}}`)
+  handouts: Handouts = [
+    ("a.md", work_plan),
+    ("b.md", [`{{proposal, short}}, then {{work plan, short}}`]),
+  ]
+  with_course(handouts, two_holidays + "due proposal: 2027-01-29", () => {
     expected = """
       Schedule:
         Friday, January 29  proposal due   a.md:1  set by the calendar
@@ -795,7 +768,7 @@ test "a due line sets a deadline in every handout, and others follow it" with sc
 }
 
 test "a deadline that's set on a closed day follows its direction" with scenarios {
-  with_due_lines("due The Work Plan: 2027-02-06", work_plan, () => {
+  with_course([("a.md", work_plan)], two_holidays + "due The Work Plan: 2027-02-06", () => {
     expected = """
       Schedule:
         Wednesday, January 27  proposal due   a.md:1
@@ -809,7 +782,7 @@ test "a deadline that's set on a closed day follows its direction" with scenario
 }
 
 test "a deadline that's set on a closed day needs a direction" with scenarios {
-  with_due_lines("due proposal: 2027-01-30", work_plan, () => {
+  with_course([("a.md", work_plan)], two_holidays + "due proposal: 2027-01-30", () => {
     stderr = """
       a.md:1: this deadline lands on Saturday, January 30, which is closed. Add "earlier if closed", "later if closed" or "stay if closed"
       a.md:2: this depends on "proposal", which has no date
@@ -832,9 +805,7 @@ test "a set deadline's phrase needn't give a date" with scenarios {
     due prototype: 2027-06-04
     due report: 2027-06-23
     """
-  scenarios.run(main, autostart: false, () => {
-    write_file("summer.txt", summer)
-    write_file("in/a.md", marks.join("\n"))
+  with_course([("a.md", marks)], summer, () => {
     expected = """
       Schedule:
         Friday, June 4      prototype due  a.md:1  set by the calendar
@@ -845,14 +816,14 @@ test "a set deadline's phrase needn't give a date" with scenarios {
         June 23–25: report (Jun 23), slides (Jun 25)
 
       """
-    expect run_command("in -c summer.txt") == CommandResult { stdout: expected }
+    expect run_command("in -c spring.txt") == CommandResult { stdout: expected }
   })
 }
 
 test "the new calendar's due line has to name a deadline" with scenarios {
   name = each("kickoff", "propsal")
   marks = work_plan + [`We start on {{kickoff = the first meeting}}`]
-  with_due_lines("due {name}: 2027-01-13", marks, () => {
+  with_course([("a.md", marks)], two_holidays + "due {name}: 2027-01-13", () => {
     stderr = "spring.txt:5: \"{name}\" isn't the name of a deadline\n"
     expect run_command("in -c spring.txt -o out") == CommandResult { exit_code: 1, stderr }
     expect read_file("out/a.md") is none
@@ -860,7 +831,8 @@ test "the new calendar's due line has to name a deadline" with scenarios {
 }
 
 test "a deadline can't be set twice" with scenarios {
-  with_due_lines("due proposal: 2027-01-29\ndue proposal: 2027-02-01", work_plan, () => {
+  spring = two_holidays + "due proposal: 2027-01-29\ndue proposal: 2027-02-01"
+  with_course([("a.md", work_plan)], spring, () => {
     stderr = "spring.txt:6: \"proposal\" already has dates, at spring.txt:5\n"
     expect run_command("in -c spring.txt") == CommandResult { exit_code: 1, stderr }
   })
@@ -871,7 +843,8 @@ test "what's worth a look is where a deadline is set, and not its phrase" with s
     `{{deadline quiz = Monday of week 2}}`,
     `{{deadline essay = meeting 9, assigned meeting 2}}`,
   ]
-  with_due_lines("due quiz: 2027-01-19\ndue essay: 2026-02-12", marks, () => {
+  spring = two_holidays + "due quiz: 2027-01-19\ndue essay: 2026-02-12"
+  with_course([("a.md", marks)], spring, () => {
     expect section(run_command("in -c spring.txt").stdout, "Worth a look") == [
       "a.md:2: essay is due Thursday, February 12, outside the term",
       "a.md:2: essay is due Thursday, February 12, before it's assigned",
@@ -887,8 +860,7 @@ test "each calendar's due lines set its own term's dates" with scenarios {
     due old essay: 2026-10-01
     """
   marks = work_plan + [`Quiz: {{deadline quiz = Thursday of week 3}}`]
-  with_due_lines("due proposal: 2027-01-29", marks, () => {
-    write_file("fall.txt", fall)
+  with_course([("a.md", marks)], two_holidays + "due proposal: 2027-01-29", fall, () => {
     expected = """
       Schedule:
         Thursday, January 28  quiz due       a.md:3
@@ -924,10 +896,8 @@ test "a set deadline can follow a lesson that's dropped" with scenarios {
     `Brief: {{deadline brief = Friday of week 1}}`,
     `Essay: {{deadline essay = the Friday after ethics}}`,
   ]
-  with_plan(rows, () => {
-    write_file("spring.txt", "{short_term}\ndue essay: 2027-01-21")
-    write_file("fall.txt", "term: 2026-09-01 to 2026-09-17\nmeets: Tuesday, Thursday\n")
-    write_file("in/work.md", work.join("\n"))
+  spring = "{short_term}\ndue essay: 2027-01-21"
+  with_course([("plan.md", rows), ("work.md", work)], spring, short_fall, () => {
     expected = """
       Schedule:
         Monday, January 11     sketching   plan.md:1
@@ -963,24 +933,16 @@ test "a set deadline can follow a lesson that's dropped" with scenarios {
   })
 }
 
-// In fall, the critique is on September 30, and the line gives the draft two more days.
-fn with_extension(old_line: Str, spring: Str, scene: fn()) {
-  marks: List<Text> = [
-    `{{deadline outline = Friday of week 2}}`,
-    `{{critique = meeting 10}}`,
-    `{{deadline draft = the critique}}`,
-  ]
-  scenarios.run(main, autostart: false, () => {
-    write_file("fall.txt", "term: 2026-08-31 to 2026-12-11\nmeets: Monday, Wednesday\n{old_line}\n")
-    write_file("spring.txt", spring)
-    write_file("in/a.md", marks.join("\n"))
-    scene()
-  })
-}
+// In `plain_fall`, the critique is on September 30.
+const draft_at_critique: List<Text> = [
+  `{{deadline outline = Friday of week 2}}`,
+  `{{critique = meeting 10}}`,
+  `{{deadline draft = the critique}}`,
+]
 
 test "last term's extension hides no loss of working time" with scenarios {
   spring = "term: 2027-01-11 to 2027-04-23\nmeets: Monday, Wednesday, Friday\ndue draft: 2027-02-03"
-  with_extension("due draft: 2026-10-02", spring, () => {
+  with_course([("a.md", draft_at_critique)], spring, plain_fall + "due draft: 2026-10-02", () => {
     expected = """
       Schedule:
         Friday, January 22     outline due  a.md:1
@@ -1000,7 +962,8 @@ test "last term's extension hides no loss of working time" with scenarios {
 }
 
 test "last term's extension doesn't start the work on the day that it's due" with scenarios {
-  with_extension("{each("period", "due")} draft: 2026-10-02", plain_spring, () => {
+  fall = plain_fall + "{each("period", "due")} draft: 2026-10-02"
+  with_course([("a.md", draft_at_critique)], plain_spring, fall, () => {
     expected = """
       Schedule:
         Friday, January 22      outline due  a.md:1
@@ -1031,21 +994,18 @@ fn refusal(paths: [Text]) -> CommandResult {
 
 const marked_essay = `Due {{deadline essay = meeting 5}}.`
 
-// The folder `out` has the copies from an earlier run, and a file that was added since.
-fn with_earlier_copies(scene: fn()) {
-  scenarios.run(main, autostart: false, () => {
-    write_file("spring.txt", plain_spring)
-    write_file("in/essay.md", marked_essay)
-    write_file("in/rules.md", "Be kind.\n")
-    write_file("out/essay.md", "Due Monday, January 25.\n")
-    write_file("out/rules.md", "Be kind.\n")
-    write_file("out/added.md", "New.\n")
-    scene()
-  })
+const essay_and_rules: Handouts = [("essay.md", [marked_essay]), ("rules.md", ["Be kind.\n"])]
+
+// The copies from an earlier run, and a file that was added since.
+fn write_earlier_copies() {
+  write_file("out/essay.md", "Due Monday, January 25.\n")
+  write_file("out/rules.md", "Be kind.\n")
+  write_file("out/added.md", "New.\n")
 }
 
 test "swapping the two folders is refused, and the marks are still there" with scenarios {
-  with_earlier_copies(() => {
+  with_course(essay_and_rules, () => {
+    write_earlier_copies()
     expect run_command("out -c spring.txt -o in") == refusal(["in/essay.md"])
     expect read_file("in/essay.md") == marked_essay and read_file("in/added.md") is none
 
@@ -1068,8 +1028,8 @@ test "a mistake in a mark or either calendar is told before swapped folders" wit
     ("spring.txt", "meets: often", "spring.txt:1: \"often\" isn't a weekday\n"),
     ("fall.txt", "meets: often", "fall.txt:1: \"often\" isn't a weekday\n"),
   )
-  with_earlier_copies(() => {
-    write_file("fall.txt", plain_spring)
+  with_course(essay_and_rules, fall: plain_spring, () => {
+    write_earlier_copies()
     write_file(name, text)
     expect run_command("out -c spring.txt -p fall.txt -o in")
       == CommandResult { exit_code: 1, stderr: message }
@@ -1077,9 +1037,7 @@ test "a mistake in a mark or either calendar is told before swapped folders" wit
 }
 
 test "a copy that holds an escape's braces can be replaced by the next" with scenarios {
-  scenarios.run(main, autostart: false, () => {
-    write_file("spring.txt", plain_spring)
-    write_file("in/a.md", `Fill in \{{name}} by {{deadline form = meeting 2}}.`)
+  with_course([("a.md", [`Fill in \{{name}} by {{deadline form = meeting 2}}.`])], () => {
     write_file("out/a.md", `Fill in {{name}} by Wednesday, September 2.`)
     expected = """
       Schedule:
@@ -1117,8 +1075,7 @@ test "whatever the two folders hold, marks are never lost, and no other run is r
   drawn: [(Contents, Contents?); 4],
 ) with scenarios {
   names = ["a", "b/c/d.csv", "e/f", "g.tpl"]
-  scenarios.run(main, autostart: false, () => {
-    write_file("spring.txt", plain_spring)
+  with_course([], () => {
     write_file("out/other.md", marked_essay)
     var at_risk = List<Text>()
     for at, (handout, in_out) in drawn {
@@ -1142,9 +1099,7 @@ test "whatever the two folders hold, marks are never lost, and no other run is r
 }
 
 test "a run doesn't replace the braces that another is writing" with scenarios {
-  scenarios.run(main, autostart: false, () => {
-    write_file("spring.txt", plain_spring)
-    write_file("in/a.md", "Be kind.")
+  with_course([("a.md", ["Be kind."])], () => {
     write_file("other/a.md", `\{{name}}`)
     check_concurrent("in -c spring.txt -o out", "other -c spring.txt -o out")
   })
@@ -1160,12 +1115,9 @@ test "a generated course gets the model's report and handouts" (seed: u64) with 
   (now, was) = draw.mended_terms(seed)
   (size, width) = (2 + Int(seed % 2), 1 + Int(seed % 7))
   (handouts, spring, fall) = (now.handouts(), now.semester.text(), was.semester.text())
-  scenarios.run(main, autostart: false, () => {
-    write_file("spring", spring)
-    write_file("fall", fall)
-    write_file("in/a/x.md", handouts[0])
-    write_file("in/b/x.md", handouts[1])
-    result = run_command("in -c spring -p fall -o out --pile-up {size} --pile-up-days {width}")
+  with_course([("a/x.md", [handouts[0]]), ("b/x.md", [handouts[1]])], spring, fall, () => {
+    result =
+      run_command("in -c spring.txt -p fall.txt -o out --pile-up {size} --pile-up-days {width}")
     expect result.exit_code == 0
 
     report = result.stdout
@@ -1185,7 +1137,7 @@ test "a generated course gets the model's report and handouts" (seed: u64) with 
     expect looks
       == model_report.closed_days(now, "b/x.md")
         + unmodeled
-        + model_report.calendar_slips(now.semester, "spring")
+        + model_report.calendar_slips(now.semester, "spring.txt")
         + model_report.mark_slips(now, "b/x.md")
     expect read_file("out/a/x.md") == now.filled() and read_file("out/b/x.md") == now.filled()
     expect read_file("in/a/x.md") == handouts[0] and read_file("in/b/x.md") == handouts[1]
@@ -1194,12 +1146,9 @@ test "a generated course gets the model's report and handouts" (seed: u64) with 
 
 test "a generated plan is laid out and compared as the model's is" (seed: u64) with scenarios {
   (now, was) = draw.planned_terms(seed)
-  scenarios.run(main, autostart: false, () => {
-    write_file("spring", now.semester.text())
-    write_file("fall", was.semester.text())
-    write_file("in/plan.md", model_plan.handout(now))
-    write_file("in/work.md", now.handouts()[1])
-    result = run_command("in -c spring -p fall -o out")
+  handouts: Handouts = [("plan.md", [model_plan.handout(now)]), ("work.md", [now.handouts()[1]])]
+  with_course(handouts, now.semester.text(), was.semester.text(), () => {
+    result = run_command("in -c spring.txt -p fall.txt -o out")
     if not model_plan.fits(now) {
       expect result.exit_code == 1 and read_file("out/plan.md") is none
       return
