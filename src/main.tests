@@ -1,6 +1,6 @@
 // Runs the real main on a simulated machine. The tests of each feature are in command/, and they
 // share what's here.
-import server/scenarios { CommandResult, run_command, write_file }
+import server/scenarios { CommandResult, main_host, run_command, write_file }
 import ./helpers { spring_text }
 
 pub const plain_spring = "term: 2027-01-11 to 2027-04-23\nmeets: Monday, Wednesday\n"
@@ -30,6 +30,11 @@ pub const project: Handouts = [
   ("project/proposal.md", [proposal]),
   ("syllabus.md", [`{{kickoff = first meeting}}, then {{proposal, short}}.`]),
 ]
+
+// The path of each file on the machine, in order.
+pub fn all_files() -> List<Text> { main_host().edit_disk(disk => disk.files.keys().sorted()) }
+
+pub fn has_folder(path: Str) -> Bool { main_host().edit_disk(disk => disk.is_folder(path)) }
 
 // The lines under a heading of the report.
 pub fn section(report: Str, title: Str) -> List<Text> {

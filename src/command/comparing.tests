@@ -109,6 +109,35 @@ test "a deadline with no old date can't start work before the term does" with sc
   })
 }
 
+test "a deadline with no old assigned date still has its order compared" with scenarios {
+  marks: List<Text> = [
+    `{{deadline essay = meeting 3, assigned orientation}}`,
+    `{{deadline quiz = Wednesday of week 2}}`,
+  ]
+  spring = plain_spring + "closed: 2027-01-18\nperiod orientation: 2027-01-12"
+  with_course([("a.md", marks)], spring, plain_fall, () => {
+    expected = """
+      Schedule:
+        Wednesday, January 20  essay due  a.md:1
+        Wednesday, January 20  quiz due   a.md:2
+
+      Pile-ups:
+        Wednesday, January 20: essay (Jan 20), quiz (Jan 20)
+
+      Changes of order:
+        essay (Jan 20) is now on the same day as quiz (Jan 20), and was before it
+
+      Less working time:
+        quiz: 0 working days after essay (Jan 20), down from 2
+
+      Not compared, as the previous calendar lacks a date:
+        essay
+
+      """
+    expect run_command("in -c spring.txt -p fall.txt") == CommandResult { stdout: expected }
+  })
+}
+
 // In `plain_fall`, the critique is on September 30.
 const draft_at_critique: List<Text> = [
   `{{deadline outline = Friday of week 2}}`,
@@ -152,6 +181,28 @@ test "last term's extension doesn't start the work on the day that it's due" wit
 
       Less working time:
         draft: 13 working days after outline (Jan 22), down from 15
+
+      """
+    expect run_command("in -c spring.txt -p fall.txt") == CommandResult { stdout: expected }
+  })
+}
+
+test "last term's extension changes which deadline was the one before" with scenarios {
+  marks: List<Text> = [`{{deadline quiz = meeting 6}}`, `{{deadline draft = Tuesday of week 3}}`]
+  spring = "term: 2027-01-11 to 2027-04-23\nmeets: Monday, Wednesday, Friday\n"
+  with_course([("a.md", marks)], spring, plain_fall + "due draft: 2026-09-25", () => {
+    expected = """
+      Schedule:
+        Friday, January 22   quiz due   a.md:1
+        Tuesday, January 26  draft due  a.md:2
+
+      Pile-ups: none
+
+      Changes of order: none
+
+      Less working time:
+        quiz: 9 working days after Jan 11, down from 12
+        draft: 2 working days after quiz (Jan 22), down from 7
 
       """
     expect run_command("in -c spring.txt -p fall.txt") == CommandResult { stdout: expected }

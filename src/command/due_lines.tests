@@ -1,7 +1,7 @@
 // A calendar's due lines, which set a deadline for one term.
 import server/scenarios { CommandResult, read_file, run_command }
 import ../helpers { short_term }
-import ../main { Handouts, plain_spring, section, short_fall, with_course }
+import ../main { Handouts, all_files, has_folder, plain_spring, section, short_fall, with_course }
 
 const work_plan: List<Text> = [
   `Proposal: {{deadline proposal = the fifth meeting}}`,
@@ -83,6 +83,23 @@ test "a set deadline's phrase needn't give a date" with scenarios {
 
       """
     expect run_command("in -c spring.txt") == CommandResult { stdout: expected }
+  })
+}
+
+test "a due line can't break a circle, so nothing is written" with scenarios {
+  marks: List<Text> = [
+    `{{deadline essay = the day after the draft}}`,
+    `{{deadline draft = the day before the essay}}`,
+  ]
+  with_course([("a.md", marks)], plain_spring + "due essay: 2027-01-20", () => {
+    stderr = """
+      a.md:1: circular definition: essay -> draft -> essay
+      a.md:1: this depends on "draft", which has no date
+      a.md:2: this depends on "essay", which has no date
+
+      """
+    expect run_command("in -c spring.txt -o out") == CommandResult { exit_code: 1, stderr }
+    expect all_files() == ["in/a.md", "spring.txt"] and not has_folder("out")
   })
 }
 

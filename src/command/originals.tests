@@ -3,7 +3,7 @@ import server/scenarios {
   CommandResult, check_concurrent, main_host, read_file, read_file_bytes, run_command, write_file,
 }
 import ../helpers { spring_text }
-import ../main { Handouts, plain_spring, project, proposal, with_course }
+import ../main { Handouts, all_files, has_folder, plain_spring, project, proposal, with_course }
 
 test "refuses to write over its inputs" with scenarios {
   with_course(project, spring_text, () => {
@@ -21,6 +21,17 @@ test "refuses to write over its inputs" with scenarios {
     }
 
     expect read_file("in/project/proposal.md") == proposal
+  })
+}
+
+test "an --out inside the handouts' folder isn't made" with scenarios {
+  with_course([("a.md", [`{{deadline essay = meeting 5}}`])], () => {
+    expect run_command("in -c spring.txt -o in/dated") == CommandResult {
+      exit_code: 2,
+      stderr: "syllabus: --out can't hold an input, or be inside one\n",
+    }
+
+    expect all_files() == ["in/a.md", "spring.txt"] and not has_folder("in/dated")
   })
 }
 

@@ -143,3 +143,42 @@ test "points out a weekday outside the term, and work that's due too soon" with 
     expect run_command("in -c spring.txt") == CommandResult { stdout: expected }
   })
 }
+
+test "lists each kind of slip in turn, and a weekday of a break that's all closed" with scenarios {
+  marks: List<Text> = [
+    `{{deadline essay = meeting 3, assigned meeting 4}}`,
+    `{{Monday of week 1}}`,
+    `{{deadline grades = a week after the end of term}}`,
+    `{{deadline survey = a week before the start of term}}`,
+    `{{Monday of the break}}`,
+    `{{second day of the break}}`,
+  ]
+  spring = """
+    term: 2027-01-13 to 2027-04-21
+    meets: Monday, Wednesday
+    closed break: 2027-03-08 to 2027-03-12
+    no class: 2027-03-23
+    closed: 2026-01-19
+    """
+  with_course([("a.md", marks)], spring, () => {
+    expected = """
+      Schedule:
+        Wednesday, January 6   survey due  a.md:4
+        Wednesday, January 20  essay due   a.md:1
+        Wednesday, April 28    grades due  a.md:3
+
+      Pile-ups: none
+
+      Worth a look:
+        a.md:5: Monday, March 8 is a closed day
+        a.md:4: survey is due Wednesday, January 6, outside the term
+        a.md:3: grades is due Wednesday, April 28, outside the term
+        spring.txt:5: this closed date is far from the term
+        spring.txt:4: this cancels no class
+        a.md:2: Monday, January 11 is outside the term
+        a.md:1: essay is due Wednesday, January 20, before it's assigned
+
+      """
+    expect run_command("in -c spring.txt") == CommandResult { stdout: expected }
+  })
+}

@@ -1,9 +1,9 @@
 // Writing the copies, and what a failure or a second run leaves.
 import server/scenarios {
-  check_concurrent, main_host, read_file, read_file_bytes, run_command, write_file,
+  CommandResult, check_concurrent, main_host, read_file, read_file_bytes, run_command, write_file,
 }
 import ../helpers { spring_text }
-import ../main { project, proposal, with_course }
+import ../main { Handouts, all_files, project, proposal, with_course }
 
 test "writes the dated handouts, copies the rest and leaves the originals" with scenarios {
   with_course(project, spring_text, () => {
@@ -31,6 +31,37 @@ test "names a file that an earlier run left, and keeps it" with scenarios {
     expect run_command("in -c spring.txt -o out").stdout
       .ends_with("perhaps with old dates:\n  old.md\n")
     expect read_file("out/old.md") == "May 1"
+  })
+}
+
+test "hidden files and backups aren't copied, and an old file is left as it was" with scenarios {
+  essay = `{{deadline essay = meeting 5}}` + "\n"
+  handouts: Handouts = [
+    ("work/essay.md", [essay]),
+    ("work/essay.md~", [essay]),
+    (".draft.md", [essay]),
+    ("rules.md", ["Be kind.\n"]),
+  ]
+  with_course(handouts, () => {
+    write_file("out/old.md", "Due September 14.\n")
+    expected = """
+      Schedule:
+        Monday, January 25  essay due  work/essay.md:1
+
+      Pile-ups: none
+
+      Wrote 2 files to out
+
+      Also there, perhaps with old dates:
+        old.md
+
+      """
+    expect run_command("in -c spring.txt -o out") == CommandResult { stdout: expected }
+    expect all_files().filter(name => name.starts_with("out/"))
+      == ["out/old.md", "out/rules.md", "out/work/essay.md"]
+    expect read_file("out/work/essay.md") == "Monday, January 25\n"
+    expect read_file("out/rules.md") == "Be kind.\n"
+    expect read_file("out/old.md") == "Due September 14.\n"
   })
 }
 
