@@ -11,9 +11,10 @@ fn reordered(text: Text) -> List<Text> {
   order_changes(course, term_of(course, previous_text), term_of(course, spring_text))
 }
 
-fn time_for(text: Text) -> WorkingTime {
-  course = course_of([text])
-  working_time(course, term_of(course, previous_text), term_of(course, spring_text))
+// The working time that these marks get, from the first calendar to the second.
+fn time_for(marks: Text, previous: Str = previous_text, new: Str = spring_text) -> WorkingTime {
+  course = course_of([marks])
+  working_time(course, term_of(course, previous), term_of(course, new))
 }
 
 test "a swap, a new tie and a broken tie are all changes of order" {
@@ -61,10 +62,9 @@ test "after a swap, the squeezed deadline is the one that now comes second" {
 }
 
 test "each term's working days are counted from its own start, by its own weekend" {
-  course = course_of([`{{deadline a = Thursday of week 2}}`])
   fall = "term: 2026-08-31 to 2026-12-11\nmeets: Tuesday\nweekend: Sunday"
   late_spring = "term: 2027-01-13 to 2027-04-30\nmeets: Tuesday"
-  expect working_time(course, term_of(course, fall), term_of(course, late_spring)).shorter
+  expect time_for(`{{deadline a = Thursday of week 2}}`, fall, late_spring).shorter
     == ["a: 6 working days after Jan 13, down from 9"]
 }
 
@@ -77,25 +77,21 @@ test "a deadline that isn't compared starts another's work, in the new term alon
 }
 
 test "a deadline that isn't compared doesn't count on the term's first day" {
-  course = course_of([`{{deadline a = orientation}} {{deadline b = Friday of week 2}}`])
-  term = term_of(course, "{spring_text}\nperiod orientation: 2027-01-11")
-  expect working_time(course, term_of(course, previous_text), term).shorter
+  marks = `{{deadline a = orientation}} {{deadline b = Friday of week 2}}`
+  expect time_for(marks, new: "{spring_text}\nperiod orientation: 2027-01-11").shorter
     == ["b: 8 working days after Jan 11, down from 9"]
 }
 
 test "before the term, a deadline that isn't compared counts if it follows one that is" {
-  course = course_of([
-    `{{deadline a = 7 days before term}} {{deadline b = orientation}} {{deadline c = meeting 2}}`,
-  ])
-  term = term_of(course, "{previous_text}\nperiod orientation: 2027-01-07")
-  expect working_time(course, term_of(course, previous_text), term).shorter
+  marks =
+    `{{deadline a = 7 days before term}} {{deadline b = orientation}} {{deadline c = meeting 2}}`
+  expect time_for(marks, new: "{previous_text}\nperiod orientation: 2027-01-07").shorter
     == ["c: 4 working days after b (Jan 7), down from 7"]
 }
 
 test "a deadline whose name the previous calendar has is compared with that date" {
-  course = course_of([`{{deadline exam = meeting 2}}`])
-  previous = term_of(course, "{previous_text}\nperiod exam: 2027-01-15")
-  expect working_time(course, previous, term_of(course, spring_text)).shorter
+  previous = "{previous_text}\nperiod exam: 2027-01-15"
+  expect time_for(`{{deadline exam = meeting 2}}`, previous).shorter
     == ["exam: 2 working days after Jan 11, down from 4"]
 }
 
@@ -119,13 +115,8 @@ const lessons =
     + `{{spare row}}{{end plan}}{{deadline x = 7 days after b}}{{deadline y = day after guest}}`
     + `{{deadline z = 4 days after guest, assigned c}}`
 
-fn time_since(old_calendar: Str) -> WorkingTime {
-  course = course_of([lessons])
-  working_time(course, term_of(course, old_calendar), term_of(course, spring_text))
-}
-
 test "work starts at the flowing lesson that it's counted from" {
-  expect time_since(previous_text).shorter == [
+  expect time_for(lessons).shorter == [
     "x: 4 working days after b (Jan 13), down from 5",
     "z: 7 working days after c (Jan 20), down from 9",
   ]
@@ -134,11 +125,11 @@ test "work starts at the flowing lesson that it's counted from" {
 test "if the lessons didn't fit last term, only the held ones had dates" {
   too_few = "term: 2027-01-11 to 2027-01-25\nmeets: Monday\nno class: 2027-01-18"
   off_day = "term: 2027-01-11 to 2027-04-30\nmeets: Tuesday, Thursday"
-  expect time_since(each(too_few, off_day)) == WorkingTime { not_compared: ["x", "z"] }
+  expect time_for(lessons, each(too_few, off_day)) == WorkingTime { not_compared: ["x", "z"] }
 }
 
 test "a lesson that was dropped last term had no date" {
-  expect time_since("term: 2027-01-11 to 2027-01-25\nmeets: Monday").not_compared == ["z"]
+  expect time_for(lessons, "term: 2027-01-11 to 2027-01-25\nmeets: Monday").not_compared == ["z"]
 }
 
 test "meetings that were left over last term don't matter" {
@@ -154,25 +145,20 @@ test "a flowing lesson whose name the previous calendar has keeps its turn, but 
 
 const essay_after_visit = `{{visit = day after break}} {{deadline essay = 9 days after visit}} {{deadline quiz = meeting 2}}`
 
-fn time_with(old_lines: Str, new_lines: Str) -> WorkingTime {
-  course = course_of([essay_after_visit])
-  previous = term_of(course, "{previous_text}\n{old_lines}")
-  working_time(course, previous, term_of(course, "{spring_text}\n{new_lines}"))
-}
-
 test "a set deadline's work still starts at the event in its phrase" {
-  expect time_with("period break: 2027-03-12", "due essay: 2027-03-17").shorter
+  previous = "{previous_text}\nperiod break: 2027-03-12"
+  expect time_for(essay_after_visit, previous, "{spring_text}\ndue essay: 2027-03-17").shorter
     == ["essay: 3 working days after visit (Mar 13), down from 6"]
 }
 
 test "if that event had no date, both terms count from the deadline before" {
-  expect time_with("due essay: 2027-03-22", "")
+  expect time_for(essay_after_visit, "{previous_text}\ndue essay: 2027-03-22")
     == WorkingTime { shorter: ["essay: 42 working days after quiz (Jan 13), down from 48"] }
 }
 
 test "a deadline that was set on a closed day, with no direction, had no date" {
-  expect time_with("period break: 2027-03-12\ndue essay: 2027-03-20", "")
-    == WorkingTime { not_compared: ["essay"] }
+  previous = "{previous_text}\nperiod break: 2027-03-12\ndue essay: 2027-03-20"
+  expect time_for(essay_after_visit, previous) == WorkingTime { not_compared: ["essay"] }
 }
 
 test "the previous calendar's due line is passed over unless it names a deadline" {
@@ -217,31 +203,40 @@ test "no line for a deadline changes whether its work starts at its phrase's eve
   }
 }
 
-// The talk is on Friday, January 15. Both calendars set the essay, and only the new has a holiday.
-fn loss_for(phrase: Str, was: Str = "2027-01-20", now: Str = "2027-01-19") -> List<Text> {
-  marks = `{{talk = Friday of week 1}} {{deadline essay = ` + phrase + `}}`
-  course = course_of([marks])
-  previous = term_of(course, "{previous_text}\ndue essay: {was}")
-  working_time(course, previous, term_of(course, "{spring_text}\ndue essay: {now}")).shorter
+// The talk is on Friday, January 15.
+fn talk_and_essay(phrase: Str) -> Text {
+  `{{talk = Friday of week 1}} {{deadline essay = ` + phrase + `}}`
 }
+
+// Both calendars set the essay, and only the new has a holiday.
+const previous_sets_essay = previous_text + "\ndue essay: 2027-01-20"
+const spring_sets_essay = spring_text + "\ndue essay: 2027-01-19"
 
 const from_term: List<Text> = ["essay: 5 working days after Jan 11, down from 7"]
 const from_talk: List<Text> = ["essay: 1 working day after talk (Jan 15), down from 3"]
 
 test "the phrase's old day is where its direction moves it, or else where it lands" {
-  expect loss_for("day after talk, earlier if closed") == from_term
-  expect loss_for("day after talk, later if closed") == from_talk
-  expect loss_for("day after talk") == from_talk
-  expect loss_for("Sunday before talk") == from_term
+  (phrase, expected) = each(
+    ("day after talk, earlier if closed", from_term),
+    ("day after talk, later if closed", from_talk),
+    ("day after talk", from_talk),
+    ("Sunday before talk", from_term),
+  )
+  expect time_for(talk_and_essay(phrase), previous_sets_essay, spring_sets_essay).shorter
+    == expected
 }
 
 test "if the phrase gives no old day, the line's date decides" {
-  phrase = each("9 meetings before talk", "week of talk")
-  expect loss_for(phrase) == from_talk
-  expect loss_for(phrase, was: "2027-01-15", now: "2027-01-12")
+  marks = talk_and_essay(each("9 meetings before talk", "week of talk"))
+  expect time_for(marks, previous_sets_essay, spring_sets_essay).shorter == from_talk
+
+  previous = "{previous_text}\ndue essay: 2027-01-15"
+  expect time_for(marks, previous, "{spring_text}\ndue essay: 2027-01-12").shorter
     == ["essay: 1 working day after Jan 11, down from 4"]
 }
 
 test "a deadline that was set before its phrase's event had no time to lose" {
-  expect loss_for("3 days after talk", was: "2027-01-14", now: "2027-01-12").is_empty()
+  marks = talk_and_essay("3 days after talk")
+  previous = "{previous_text}\ndue essay: 2027-01-14"
+  expect time_for(marks, previous, "{spring_text}\ndue essay: 2027-01-12").shorter.is_empty()
 }
