@@ -1,73 +1,67 @@
-import ./helpers { course_of, outcome_of, spring_text, term_of }
-
-fn in_spring(texts: [Text]) -> List<Text> {
-  course = course_of(texts)
-  fill_handouts(course, term_of(course, spring_text)).values()
-}
-
-fn mistakes_in(texts: [Text]) -> List<Text> {
-  _ = in_spring(texts) catch e { return e.remarks.map(each => "{each}") }
-  []
-}
+import ./helpers { outcome_of, spring_text }
 
 test "an event that moved has the same date in every handout, and others follow it" {
-  expect in_spring([
+  texts: List<Text> = [
     `Due {{the Proposal}}; back {{a week after the proposal, plain}}.`,
     `By {{deadline proposal = Monday of week 2, later if closed}}!`,
     `{{demos = meeting 28 to meeting 29, hidden}}{{proposal, iso}} {{demos}}`,
-  ])
-    == [
-      "Due Tuesday, January 19; back January 26.",
-      "By Tuesday, January 19!",
-      "2027-01-19 April 26–28",
-    ]
+  ]
+  expect outcome_of(texts, spring_text) == [
+    "Due Tuesday, January 19; back January 26.",
+    "By Tuesday, January 19!",
+    "2027-01-19 April 26–28",
+  ]
 }
 
 test "a date with no name moves only if it says to" {
   monday = `{{Monday of week 2, short`
-  expect in_spring([
+  texts: List<Text> = [
     monday + `}}`,
     monday + `, earlier if closed}}`,
     monday + `, later if closed}}`,
     monday + `, stay if closed}}`,
-  ]) == ["Jan 18", "Jan 15", "Jan 19", "Jan 18"]
+  ]
+  expect outcome_of(texts, spring_text) == ["Jan 18", "Jan 15", "Jan 19", "Jan 18"]
 }
 
-expect in_spring([`{{term, title}}: {{break, title}} is {{break}}`])
+expect outcome_of([`{{term, title}}: {{break, title}} is {{break}}`], spring_text)
   == ["Spring 2027: Spring Break is March 8–12"]
 
 test "a mark can be the argument of a LaTeX command" {
-  expect in_spring([
+  texts: List<Text> = [
     `\textbf{{{deadline proposal = Monday of week 2, later if closed}}} or so`,
     `\date{{{proposal, short}}}`,
-  ]) == [`\textbf{Tuesday, January 19} or so`, `\date{Jan 19}`]
+  ]
+  expect outcome_of(texts, spring_text) == [`\textbf{Tuesday, January 19} or so`, `\date{Jan 19}`]
 }
 
 test "a deadline is still one after any kind of space" {
   space = each("\u{202f}", "\u{2009}", "\u{3000}")
-  expect mistakes_in([`{{deadline` + space + `essay = Monday of week 2}}`]) == [
+  expect outcome_of([`{{deadline` + space + `essay = Monday of week 2}}`], spring_text) == [
     `1:1: this deadline lands on Monday, January 18, which is closed. `
       + `Add "earlier if closed", "later if closed" or "stay if closed"`,
   ]
 }
 
 test "a circle is named, and so is each mark that it leaves without a date" {
-  expect mistakes_in([`{{a = day after b}}`, `{{b = day before a}}`, `{{b, hidden}}`]) == [
-    `1:1: circular definition: a -> b -> a`,
-    `1:1: this depends on "b", which has no date`,
-    `2:1: this depends on "a", which has no date`,
-    `3:1: this depends on "b", which has no date`,
-  ]
+  expect outcome_of([`{{a = day after b}}`, `{{b = day before a}}`, `{{b, hidden}}`], spring_text)
+    == [
+      `1:1: circular definition: a -> b -> a`,
+      `1:1: this depends on "b", which has no date`,
+      `2:1: this depends on "a", which has no date`,
+      `3:1: this depends on "b", which has no date`,
+    ]
 }
 
 test "a name is defined once" {
-  expect mistakes_in([`{{a = week 1}}`, `{{The A = week 2}}`])
+  expect outcome_of([`{{a = week 1}}`, `{{The A = week 2}}`], spring_text)
     == [`2:1: "a" is already defined at 1:1`]
-  expect mistakes_in([`{{break = week 1}}`]) == [`1:1: "break" is already defined in the calendar`]
+  expect outcome_of([`{{break = week 1}}`], spring_text)
+    == [`1:1: "break" is already defined in the calendar`]
 }
 
 test "each mark without a date says why" {
-  expect mistakes_in([
+  texts: List<Text> = [
     `{{day after the propsal}}`,
     `{{meeting 30}}`,
     `{{meeting 2 to meeting 1}}`,
@@ -76,18 +70,18 @@ test "each mark without a date says why" {
     `{{finals, title}}`,
     `{{deadline c = meeting 2, assigned kickof}}`,
     `{{deadline d = meeting 2, assigned week 20}}`,
-  ])
-    == [
-      `1:1: "propsal" isn't a date phrase, and nothing has that name`,
-      `2:1: this calendar has no such date`,
-      `3:1: this range runs backwards, from Wednesday, January 13 to Monday, January 11`,
-      `4:1: this has to be a single day, but it's January 25–31`,
-      `5:1: this deadline lands on Monday, January 18, which is closed. `
-        + `Add "earlier if closed", "later if closed" or "stay if closed"`,
-      `6:1: the calendar gives this no title`,
-      `7:1: "kickof" isn't a date phrase, and nothing has that name`,
-      `8:1: this calendar has no such date`,
-    ]
+  ]
+  expect outcome_of(texts, spring_text) == [
+    `1:1: "propsal" isn't a date phrase, and nothing has that name`,
+    `2:1: this calendar has no such date`,
+    `3:1: this range runs backwards, from Wednesday, January 13 to Monday, January 11`,
+    `4:1: this has to be a single day, but it's January 25–31`,
+    `5:1: this deadline lands on Monday, January 18, which is closed. `
+      + `Add "earlier if closed", "later if closed" or "stay if closed"`,
+    `6:1: the calendar gives this no title`,
+    `7:1: "kickof" isn't a date phrase, and nothing has that name`,
+    `8:1: this calendar has no such date`,
+  ]
 }
 
 const essay_is_set = spring_text + "\ndue essay: 2027-01-20"
