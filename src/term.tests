@@ -5,17 +5,17 @@ import ./fill
 import ./helpers { course_of, spring_text, term_of }
 import ./model { Model }
 
-fn expect_as_modeled(plan: Model) {
-  course = course_of(plan.handouts())
-  term = term_of(course, plan.semester.text())
-  for event in plan.events {
+fn expect_as_modeled(drawn: Model) {
+  course = course_of(drawn.handouts())
+  term = term_of(course, drawn.semester.text())
+  for event in drawn.events {
     found = term.dates.get("e{event.id}").map(date => wording.span_text(date, :iso))
-    expect (event.mark(), found) == (event.mark(), plan.date(event).map(run => run.iso()))
+    expect (event.mark(), found) == (event.mark(), drawn.date(event).map(run => run.iso()))
   }
 
-  if plan.events.all(event => plan.can_fill(event))
-      and plan.semester.due.all((id, _) => plan.is_deadline(id)) {
-    expect fill.fill_handouts(course, term).values() == [plan.filled(), plan.filled()]
+  if drawn.events.all(event => drawn.can_fill(event))
+      and drawn.semester.due.all((id, _) => drawn.is_deadline(id)) {
+    expect fill.fill_handouts(course, term).values() == [drawn.filled(), drawn.filled()]
   } else {
     expect fill.fill_handouts(course, term) fails remark.Mistakes { .. }
   }
@@ -23,7 +23,7 @@ fn expect_as_modeled(plan: Model) {
 
 test "every event has the model's date in both handouts, or none is filled in" (seed: u64) {
   (spring, fall) = draw.two_terms(seed)
-  for plan in [spring, spring.mended(), fall] { expect_as_modeled(plan) }
+  for drawn in [spring, spring.mended(), fall] { expect_as_modeled(drawn) }
 }
 
 const fragments: List<Text> = [
