@@ -8,13 +8,14 @@ const previous_text = "term: 2027-01-11 to 2027-04-30\nmeets: Monday, Wednesday"
 
 fn reordered(text: Text) -> List<Text> {
   course = course_of([text])
-  order_changes(course, term_of(course, previous_text), term_of(course, spring_text))
+  (previous, new) = (term_of(course, previous_text), term_of(course, spring_text))
+  order_changes(TermPair.of(course, previous, new))
 }
 
 // The working time that these marks get, from the first calendar to the second.
 fn time_for(marks: Text, previous: Str = previous_text, new: Str = spring_text) -> WorkingTime {
   course = course_of([marks])
-  working_time(course, term_of(course, previous), term_of(course, new))
+  working_time(TermPair.of(course, term_of(course, previous), term_of(course, new)))
 }
 
 test "a swap, a new tie and a broken tie are all changes of order" {
@@ -98,16 +99,18 @@ test "a deadline whose name the previous calendar has is compared with that date
 test "every change of order and loss of time is the model's, across two calendars" (seed: u64) {
   (now, was) = draw.mended_terms(seed)
   course = course_of(now.handouts())
-  (term, previous) = (term_of(course, now.semester.text()), term_of(course, was.semester.text()))
-  expect order_changes(course, previous, term) == model_report.order_changes(now, was)
-  expect working_time(course, previous, term) == WorkingTime {
+  (previous, new) = (term_of(course, was.semester.text()), term_of(course, now.semester.text()))
+  terms = TermPair.of(course, previous, new)
+  expect order_changes(terms) == model_report.order_changes(now, was)
+  expect working_time(terms) == WorkingTime {
     shorter: model_report.less_time(now, was),
     not_compared: model_report.not_compared(now, was),
   }
 
   // The same calendar twice changes nothing.
-  expect order_changes(course, term, term).is_empty()
-  expect working_time(course, term, term) == WorkingTime {}
+  same = TermPair.of(course, new, new)
+  expect order_changes(same).is_empty()
+  expect working_time(same) == WorkingTime {}
 }
 
 const lessons =
@@ -194,7 +197,7 @@ test "no line for a deadline changes whether its work starts at its phrase's eve
         previous = term_with_line(course, was, event.id, old_line)
         term = term_with_line(course, now, event.id, new_line)
         (some(before), some(after)) = (previous.dates.get(name), term.dates.get(name)) else continue
-        shift = Shift { name, was: before.last, now: after.last }
+        shift = Shift { name, previous: before.last, new: after.last }
         starts.push(own_work_start(course, previous, term, shift))
       }
     }

@@ -11,6 +11,7 @@ import ./remark { Mistakes }
 import ./report { Report, schedule_lines }
 import ./review
 import ./term { Term }
+import ./term_pair { TermPair }
 import ./wording
 
 // Moves the marked dates in a folder of handouts onto a term's calendar.
@@ -97,8 +98,9 @@ fn run(options: Options) -> Report {
   report.add("Pile-ups", review.pile_ups(course, term, rule))
   if options.previous is some(file) {
     previous = read_term(course, file.path())
-    time = compare.working_time(course, previous, term)
-    report.add("Changes of order", compare.order_changes(course, previous, term))
+    terms = TermPair.of(course, previous, term)
+    time = compare.working_time(terms)
+    report.add("Changes of order", compare.order_changes(terms))
     report.add("Less working time", time.shorter)
     report.add_if_any("Not compared, as the previous calendar lacks a date", time.not_compared)
   }
