@@ -27,6 +27,8 @@ pub fn Phrase.of_name(name: Str) -> Phrase {
   Phrase { start: Route { anchor: name }, end: Route { anchor: name } }
 }
 
+// A route has to start at some name, though `on` ignores its dates. Every calendar has `term` and
+// no event can take that name, so this phrase always has a date and waits for no event.
 pub fn Phrase.of_day(day: Day) -> Phrase {
   route = Route { anchor: term_name, steps: [:on(day)] }
   Phrase { start: route, end: route }

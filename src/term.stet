@@ -1,15 +1,16 @@
 // A course laid onto one calendar.
 import ./calendar { Calendar }
-import ./calendar_file { CalendarFile, DatedLine, DueLine }
+import ./calendar_file { CalendarFile, DatedLine }
 import ./course { Course }
 import ./days { Day, Span }
-import ./dependencies { Circle, Event, Events, depends_on, is_circular }
+import ./dependencies { Circle, Event, Events }
 import ./handout { Mark }
 import ./phrase { Phrase, term_name }
 import ./placement { Placement, is_complete, keeps_held }
 import ./plan { Plan }
 import ./remark { Remark }
 import ./schedule
+import ./set_deadlines { SetDays, set_days_of, stray_due_lines, with_set_days }
 import ./timing { Dates, Timing, is_settled }
 import ./wording
 
@@ -18,7 +19,7 @@ pub data Term {
   periods: List<Span>,
   titles: Map<Text, Text>,
   dated_lines: List<DatedLine>,
-  set_days: Map<Text, Day>,  // where the calendar sets deadlines, before any move
+  set_days: SetDays,
   dates: Dates,
   placement: Placement,  // empty if there's no plan, or its lessons don't fit
   // circles, names that the calendar has taken, stray due lines, and a plan that doesn't fit
@@ -86,11 +87,10 @@ pub fn Term.new(course: Course, source: CalendarFile) -> Term {
   }
 
   var events = events_of(course, source.periods)
-  spec marked = events
   conflicts.append(schedule.circles(events).map(circle => circle_remark(course, circle)))
   conflicts.append(stray_due_lines(course, source.due_lines))
   set_days = set_days_of(course, events, source.due_lines)
-  events = with_set_days(events, set_days)
+  events = with_set_days(events, course, set_days)
   var dates = schedule.resolve(source.calendar, source.periods, events)
   var placed = Placement {}
   if course.plan is some(plan) {
@@ -119,19 +119,6 @@ pub fn Term.new(course: Course, source: CalendarFile) -> Term {
       dates,
       dates.get(name),
     )
-  }
-
-  // Setting deadlines left each circle as it was.
-  prove schedule.no_circle_is_dated(marked, dates) by {
-    prove every name: Text {
-      every other: Text {
-        set_days.has(name) or depends_on(marked, name, other) == depends_on(events, name, other)
-      }
-    }
-
-    prove every names: List<Text> {
-      if is_circular(marked, names) { is_circular(events, names) }
-    }
   }
 
   Term {
@@ -194,58 +181,6 @@ fn events_of(course: Course, periods: Dates) -> Events {
   events
 }
 
-fn stray_due_lines(course: Course, due_lines: Map<Text, DueLine>) -> List<Remark> {
-  claim every name, line in due_lines {
-    course.is_deadline(name) or result.any(remark => remark.place == line.place)
-  }
-
-  due_lines.filter_map((name, line) => if course.is_deadline(name) {
-    none
-  } else {
-    some(Remark { place: line.place, message: "\"{name}\" isn't the name of a deadline" })
-  })
-}
-
-// A due line can't give a date to a deadline that's in a circle, or depends on one.
-fn set_days_of(course: Course, marked: Events, due_lines: Map<Text, DueLine>) -> Map<Text, Day> {
-  claim every name, day in result { due_lines.get(name)?.day == day and course.is_deadline(name) }
-  claim if schedule.circles(marked).is_empty() {
-    every name, line in due_lines { not course.is_deadline(name) or result.get(name) == line.day }
-  }
-
-  claim every names: List<Text> {
-    if is_circular(marked, names) {
-      every name in names { not result.has(name) }
-    }
-  }
-
-  var set_days = Map<Text, Day>()
-  if due_lines.is_empty() { return set_days }
-
-  entangled = dependencies.entangled(marked)
-  for name, line in due_lines {
-    if course.is_deadline(name) and not entangled.has(name) { set_days[name] = line.day }
-  }
-
-  set_days
-}
-
-fn with_set_days(take events: Events, set_days: Map<Text, Day>) -> Events {
-  claim every name: Text {
-    if (old events).get(name) is some(:timed(timing)) and set_days.get(name) is some(day) {
-      result.get(name) == Event.timed(timing.set_on(day))
-    } else {
-      result.get(name) == (old events).get(name)
-    }
-  }
-
-  for name, day in set_days {
-    if events.get(name) is some(:timed(timing)) { events[name] = :timed(timing.set_on(day)) }
-  }
-
-  events
-}
-
 fn circle_remark(course: Course, circle: Circle) -> Remark {
   Remark {
     place: course.place_of(circle[0]),
@@ -266,11 +201,7 @@ pub fn Term.timing_of(self, mark: Mark) -> Timing {
   claim result.if_closed == mark.timing.if_closed and result.is_deadline == mark.timing.is_deadline
   claim result == mark.timing or (mark.defines is some(name) and @set_days.has(name))
 
-  if mark.defines is some(name) and @set_days.get(name) is some(day) {
-    mark.timing.set_on(day)
-  } else {
-    mark.timing
-  }
+  set_deadlines.timing_of(mark, @set_days)
 }
 
 // Only for a term in which every mark has been found to have a date.
