@@ -121,8 +121,8 @@ fn odd_dates(course: Course, term: Term) -> List<Text> {
   }
 
   for deadline in term.deadlines(course) {
-    if term.periods.all(period => deadline.due < period.first)
-        or term.periods.all(period => deadline.due > period.last) {
+    if term.periods.all((_, period) => deadline.due < period.first)
+        or term.periods.all((_, period) => deadline.due > period.last) {
       place = course.definition(deadline.name).place
       found.push(
         "{place}: {deadline.name} is due {wording.day_text(deadline.due)}, outside the term"

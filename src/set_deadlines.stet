@@ -1,12 +1,13 @@
 // The deadlines that a calendar's due lines set, in place of their phrases.
-import ./calendar_file { DueLine }
+import ./calendar_file { CalendarFile, DueLine }
 import ./course { Course }
 import ./days { Day }
 import ./dependencies { Event, Events, depends_on, is_circular }
 import ./handout { Mark }
+import ./phrase { term_name }
 import ./remark { Remark }
 import ./schedule
-import ./timing { Timing }
+import ./timing { Dates, Timing, is_settled }
 
 // Where each of them lands, before any move.
 pub type SetDays = Map<Text, Day>
@@ -89,4 +90,34 @@ pub fn with_set_days(take events: Events, course: Course, set_days: SetDays) -> 
   }
 
   events
+}
+
+// If each set deadline has the date that `timing_of` gives it, that's its line's day, once moved.
+pub proof fn are_settled(course: Course, source: CalendarFile, set_days: SetDays, dates: Dates) {
+  require every name, _ in set_days { course.definitions.get(name)?.timing.is_deadline == true }
+  require every name, span in source.periods { dates.get(name) == span }
+  require every name, mark in course.definitions {
+    source.periods.has(name)
+      or if timing_of(mark, set_days).outcome(source.calendar, dates) is some(:dated(date)) {
+        dates.get(name) == date
+      } else {
+        not dates.has(name)
+      }
+  }
+
+  claim every name, day in set_days {
+    if source.periods.has(term_name)
+        and not source.periods.has(name)
+        and course.definitions.get(name) is some(mark) {
+      is_settled(source.calendar, day, mark.timing.if_closed, dates.get(name))
+    }
+  } by {
+    timing.set_deadline_is_settled(
+      course.definition(name).timing,
+      day,
+      source.calendar,
+      dates,
+      dates.get(name),
+    )
+  }
 }

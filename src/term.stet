@@ -16,7 +16,7 @@ import ./wording
 
 pub data Term {
   calendar: Calendar,
-  periods: List<Span>,
+  periods: Dates,  // the calendar's named dates
   titles: Map<Text, Text>,
   dated_lines: List<DatedLine>,
   set_days: SetDays,
@@ -74,56 +74,18 @@ pub fn Term.new(course: Course, source: CalendarFile) -> Term {
 
   claim if result.conflicts.is_empty() and course.plan is some(plan) { result.fits(plan) }
 
-  var conflicts = List<Remark>()
-  for name, place in course.events {
-    invariant every other, _ in course.events {
-      _rest.has(other) or not source.periods.has(other) or conflicts.size > 0
-    }
-
-    if source.periods.has(name) {
-      message = "\"{name}\" is already defined in the calendar"
-      conflicts.push(Remark { place, message })
-    }
-  }
-
-  var events = events_of(course, source.periods)
-  conflicts.append(schedule.circles(events).map(circle => circle_remark(course, circle)))
-  conflicts.append(stray_due_lines(course, source.due_lines))
-  set_days = set_days_of(course, events, source.due_lines)
-  events = with_set_days(events, course, set_days)
-  var dates = schedule.resolve(source.calendar, source.periods, events)
-  var placed = Placement {}
-  if course.plan is some(plan) {
-    placed = place_lessons(plan, source.calendar, dates, edit conflicts)
-    dates = schedule.resolve_with_lessons(source.calendar, dates, events, placed.lessons)
-  }
-
-  prove every name, mark in course.definitions {
-    source.periods.has(name)
-      or events.get(name) == Event.timed(
-        if set_days.get(name) is some(day) { mark.timing.set_on(day) } else { mark.timing }
-      )
-  }
-
-  prove every name, day in set_days {
-    if source.periods.has(term_name)
-        and not source.periods.has(name)
-        and course.definitions.get(name) is some(mark) {
-      is_settled(source.calendar, day, mark.timing.if_closed, dates.get(name))
-    }
-  } by {
-    timing.set_deadline_is_settled(
-      course.definition(name).timing,
-      day,
-      source.calendar,
-      dates,
-      dates.get(name),
-    )
-  }
+  marked = events_of(course, source.periods)
+  var conflicts = taken_names(course, source.periods)
+    + schedule.circles(marked).map(circle => circle_remark(course, circle))
+    + stray_due_lines(course, source.due_lines)
+  set_days = set_days_of(course, marked, source.due_lines)
+  events = with_set_days(marked, course, set_days)
+  (dates, placed) = date_events(course, source, events, edit conflicts)
+  proof set_deadlines.are_settled(course, source, set_days, dates)
 
   Term {
     calendar: source.calendar,
-    periods: source.periods.values(),
+    periods: source.periods,
     titles: source.titles,
     dated_lines: source.dated_lines,
     set_days,
@@ -131,6 +93,51 @@ pub fn Term.new(course: Course, source: CalendarFile) -> Term {
     placement: placed,
     conflicts,
   }
+}
+
+fn taken_names(course: Course, periods: Dates) -> List<Remark> {
+  claim every name, _ in course.events { not periods.has(name) or not result.is_empty() }
+
+  course.events.filter_map((name, place) => if periods.has(name) {
+    some(Remark { place, message: "\"{name}\" is already defined in the calendar" })
+  } else {
+    none
+  })
+}
+
+// Held lessons need their dates before the others can flow, and other events may wait for those.
+fn date_events(
+  course: Course,
+  source: CalendarFile,
+  events: Events,
+  edit conflicts: List<Remark>,
+) -> (Dates, Placement) {
+  proved require every name: Text {
+    match events.get(name) {
+      none => source.periods.has(name) or not course.events.has(name)
+      some(:timed(_)) => not source.periods.has(name) and course.definitions.has(name)
+      some(:flowing(held)) => not source.periods.has(name)
+        and not course.definitions.has(name)
+        and held == course.held_lessons()
+    }
+  }
+
+  claim (old conflicts).is_prefix_of(conflicts)
+  claim every name, span in source.periods { result.0.get(name) == span }
+  claim every name, _ in result.0 { source.periods.has(name) or course.events.has(name) }
+  claim schedule.are_as_defined(source.calendar, events, result.0)
+  claim schedule.miss_no_date(source.calendar, events, result.0)
+  claim schedule.no_circle_is_dated(events, result.0)
+  claim if conflicts.is_empty()
+      and course.plan is some(plan)
+      and every name, _ in course.events { not source.periods.has(name) } {
+    lessons_fit(plan, source.calendar, result.1, result.0)
+  }
+
+  dates = schedule.resolve(source.calendar, source.periods, events)
+  plan = course.plan else return (dates, Placement {})
+  placed = place_lessons(plan, source.calendar, dates, edit conflicts)
+  (schedule.resolve_with_lessons(source.calendar, dates, events, placed.lessons), placed)
 }
 
 // If the lessons don't fit, this places none, and adds the reasons to the conflicts.
@@ -188,12 +195,14 @@ fn circle_remark(course: Course, circle: Circle) -> Remark {
   }
 }
 
+pub spec fn Term.fits(self, plan: Plan) -> Bool { lessons_fit(plan, @calendar, @placement, @dates) }
+
 // Every meeting has a row to write, and a lesson's meeting is the date that its name has.
-pub spec fn Term.fits(self, plan: Plan) -> Bool {
-  is_complete(plan, @calendar, @placement)
-    and (@placement.spare.is_empty() or plan.spare is not none)
-    and (every day, name in @placement.lessons { @dates.get(name) == Span.of_day(day) })
-    and every name in @placement.dropped { not @dates.has(name) }
+spec fn lessons_fit(plan: Plan, calendar: Calendar, placed: Placement, dates: Dates) -> Bool {
+  is_complete(plan, calendar, placed)
+    and (placed.spare.is_empty() or plan.spare is not none)
+    and (every day, name in placed.lessons { dates.get(name) == Span.of_day(day) })
+    and every name in placed.dropped { not dates.has(name) }
 }
 
 // What a mark says, unless it defines a deadline that this term's calendar sets.
