@@ -6,22 +6,23 @@ import ./copies { are_dated_copies, check_encodings, dated_copies, handouts_in }
 import ./course { Course }
 import ./files
 import ./fill
+import ./pile_up { PileRule, PileSize, Window, pile_ups }
 import ./plan
 import ./remark { Mistakes }
 import ./report { Report, schedule_lines }
-import ./review
 import ./term { Term }
 import ./term_pair { TermPair }
 import ./wording
+import ./worth_a_look
 
 // Moves the marked dates in a folder of handouts onto a term's calendar.
 data Options {
   handouts: cli.File,
-  calendar: cli.File,  // the new term's calendar
-  previous: cli.File?,  // the previous term's calendar, to compare deadlines with
-  out: cli.File?,  // the folder to write the dated handouts to. Without it, only report
-  pile_up: review.PileSize = 2,  // how many deadlines close together make a pile-up
-  pile_up_days: review.Window = 3,  // how many days in a row count as close together
+  calendar: cli.File,        // the new term's calendar
+  previous: cli.File?,       // the previous term's calendar, to compare deadlines with
+  out: cli.File?,            // the folder to write the dated handouts to. Without it, only report
+  pile_up: PileSize = 2,     // how many deadlines close together make a pile-up
+  pile_up_days: Window = 3,  // how many days in a row count as close together
 }
 
 Options is cli.Cli {
@@ -90,12 +91,12 @@ fn run(options: Options) -> Report {
   term = read_term(course, options.calendar.path())
   filled = fill.fill_handouts(course, term)
 
-  rule = review.PileRule { size: options.pile_up, days: options.pile_up_days }
+  rule = PileRule { size: options.pile_up, days: options.pile_up_days }
   var report = Report {}
   report.add("Schedule", schedule_lines(course, term))
   report.add_if_any("Dropped lessons", term.placement.dropped.keys())
   report.add_if_any("Spare meetings", term.placement.spare.map(day => wording.day_text(day)))
-  report.add("Pile-ups", review.pile_ups(course, term, rule))
+  report.add("Pile-ups", pile_ups(course, term, rule))
   if options.previous is some(file) {
     previous = read_term(course, file.path())
     terms = TermPair.of(course, previous, term)
@@ -105,7 +106,7 @@ fn run(options: Options) -> Report {
     report.add_if_any("Not compared, as the previous calendar lacks a date", time.not_compared)
   }
 
-  report.add_if_any("Worth a look", review.worth_a_look(course, term))
+  report.add_if_any("Worth a look", worth_a_look.lines(course, term))
 
   attachments = originals.filter(file => file.text() is none).map(file => file.name)
   report.add_if_any("Not UTF-8 text, so not searched for marks", attachments)

@@ -3,40 +3,6 @@ import ./handout
 import ./helpers { course_of, spring_text, term_of }
 import ./model_report
 
-test "deadlines pile up across handouts, but other events don't count" {
-  course = course_of([
-    `{{deadline c = Thursday of week 3}} {{deadline d = Monday of week 4}}`,
-    `{{deadline a = Tuesday of week 3}} {{deadline b = a}} {{talk = d}}`,
-  ])
-  term = term_of(course, spring_text)
-  expect pile_ups(course, term, PileRule { size: 2, days: 3 })
-    == ["January 26–28: a (Jan 26), b (Jan 26), c (Jan 28)"]
-  expect pile_ups(course, term, PileRule { size: 2, days: 2 })
-    == ["Tuesday, January 26: a (Jan 26), b (Jan 26)"]
-  expect pile_ups(course, term, PileRule { size: 4, days: 6 }).is_empty()
-  expect pile_ups(course, term, PileRule { size: Int.max_value(), days: Int.max_value() })
-    .is_empty()
-}
-
-test "pile-ups that share no deadline are reported apart" {
-  course = course_of([
-    `{{deadline a = meeting 1}} {{deadline b = a}} {{deadline c = meeting 9}} {{deadline d = c}}`,
-  ])
-  expect pile_ups(course, term_of(course, spring_text), PileRule { size: 2, days: 3 }) == [
-    "Monday, January 11: a (Jan 11), b (Jan 11)",
-    "Wednesday, February 10: c (Feb 10), d (Feb 10)",
-  ]
-}
-
-test "a generated course has the model's pile-ups" (seed: u64, size: Small, width: Small) {
-  rule = PileRule { size: 2 + size % 3, days: 1 + width % 7 }
-  (now, _) = draw.mended_terms(seed)
-  course = course_of(now.handouts())
-  lines = pile_ups(course, term_of(course, now.semester.text()), rule)
-  expect lines.map(line => "{line.cut_text(": ").1 else ""}")
-    == model_report.piles(now, rule.size, rule.days)
-}
-
 test "what's worth a look in 200 generated courses is the model's, and of every kind" {
   var all = List<Text>()
   for seed in 0..200 {
@@ -44,7 +10,7 @@ test "what's worth a look in 200 generated courses is the model's, and of every 
     course = course_of(now.handouts())
     term = term_of(course, now.semester.text())
     slips = model_report.calendar_slips(now.semester, "cal") + model_report.mark_slips(now, "2")
-    expect worth_a_look(course, term) == odd_dates(course, term) + slips
+    expect lines(course, term) == odd_dates(course, term) + slips
     all += slips
   }
 
@@ -59,7 +25,7 @@ test "a wrong year on any kind of line is pointed out as the model does" {
   for seed in 0..400 {
     semester = draw.mistyped_semester(u64(seed))
     slips = model_report.calendar_slips(semester, "cal")
-    expect worth_a_look(course, term_of(course, semester.text())) == slips
+    expect lines(course, term_of(course, semester.text())) == slips
 
     // Each is kept with the first word of the line that it's about.
     for at, line in semester.text().lines() {
@@ -80,25 +46,6 @@ test "however a day of a range is named, it's pointed out as the model does" (se
   course = course_of(now.handouts())
   expect odd_dates(course, term_of(course, now.semester.text()))
     == model_report.closed_days(now, "2")
-}
-
-type Small = Int where 0 <= it <= 20
-
-test "a deadline is in one pile if a crowded window holds it, and otherwise in none" (
-  drawn: List<Small>,
-  size: Small,
-  width: Small,
-) {
-  rule = PileRule { size: 2 + size % 3, days: 1 + width % 7 }
-  due: List<Day> = drawn.sorted().map(day => Day(day))
-  crowded_starts = List
-    .filled_by(21, start => start)
-    .filter(start => due.count(day => start <= day < start + rule.days) >= rule.size)
-  found = piles(due, rule)
-  for at, day in due {
-    is_crowded = crowded_starts.any(start => start <= day < start + rule.days)
-    expect found.count(pile => pile.first <= at <= pile.last) == if is_crowded { 1 } else { 0 }
-  }
 }
 
 test "points out dates that are closed or late by chance, and not by choice" {
@@ -130,7 +77,7 @@ const midweek_text = """
 
 fn looks_in(texts: [Text]) -> List<Text> {
   course = course_of(texts)
-  worth_a_look(course, term_of(course, midweek_text))
+  lines(course, term_of(course, midweek_text))
 }
 
 test "a weekday of a week is outside the term, or not, where it ends up" {
@@ -165,7 +112,7 @@ test "a deadline is before it's assigned, or not, where it ends up" {
 test "each kind of slip is listed by file, whatever order the files were read in" {
   marks = `{{Monday of week 1}} {{deadline NAME = meeting 1, assigned meeting 2}}`
   course = Course.new(["y", "x"].map(name => handout.parse(name, marks.replace("NAME", name))))
-  expect worth_a_look(course, term_of(course, midweek_text)) == [
+  expect lines(course, term_of(course, midweek_text)) == [
     "x:1: Monday, January 11 is outside the term",
     "y:1: Monday, January 11 is outside the term",
     "x:1: x is due Wednesday, January 13, before it's assigned",
@@ -183,5 +130,5 @@ test "nothing in a dropped lesson's row is worth a look, and a repeated row is l
 
   course = course_of([`{{lesson: a}}{{lesson: b, optional}}` + marks + `{{end plan}}`])
   one_meeting = "term: 2027-01-13\nmeets: Wednesday\nclosed: 2027-01-12"
-  expect worth_a_look(course, term_of(course, one_meeting)).is_empty()
+  expect lines(course, term_of(course, one_meeting)).is_empty()
 }
