@@ -89,6 +89,12 @@ pub fn Course.place_of(self, name: Str) -> read Place {
   @events.get(name) else panic("only an event's name is looked up")
 }
 
+pub fn Course.marks_in_use(self, dropped: Set<Text>) -> List<read Mark> {
+  var marks = List<read Mark>()
+  for each in @handouts { marks.append(each.marks_in_use(dropped)) }
+  marks
+}
+
 pub fn Course.plan_in(self, file: Str) -> read Plan? {
   if @plan?.place.file == file { @plan } else { none }
 }

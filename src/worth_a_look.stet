@@ -3,6 +3,7 @@ import ./calendar { Calendar }
 import ./calendar_file { DatedLine }
 import ./course { Course }
 import ./days { Day, Span }
+import ./handout { Mark }
 import ./phrase { Phrase, Route }
 import ./remark { Remark }
 import ./term { Term }
@@ -10,35 +11,27 @@ import ./wording
 
 // Likely slips, a kind at a time. None of them stops a run.
 pub fn lines(course: Course, term: Term) -> List<Text> {
-  odd_dates(course, term)
+  marks = course.marks_in_use(term.placement.dropped)
+  found = closed_days(marks, term)
+    + deadlines_outside_term(course, term)
     + wrong_years(term)
     + idle_cancellations(term)
-    + weekdays_outside_term(course, term)
+    + weekdays_outside_term(marks, term)
     + due_before_assigned(course, term)
+  found.map(each => "{each}")
 }
 
-// Dates that fell on a closed day by chance, and deadlines before or after the whole calendar.
-fn odd_dates(course: Course, term: Term) -> List<Text> {
-  var found = List<Text>()
-  for each in course.handouts {
-    for mark in each.marks_in_use(term.placement.dropped) {
-      timing = term.timing_of(mark)
-      if timing.if_closed is none
-          and term.lookup(timing.phrase) is some(date)
-          and date.is_one_day()
-          and is_closed_by_chance(term, timing.phrase.start, date.first) {
-        found.push("{mark.place}: {wording.span_text(date)} is a closed day")
-      }
-    }
-  }
-
-  for deadline in term.deadlines(course) {
-    if term.periods.all((_, period) => deadline.due < period.first)
-        or term.periods.all((_, period) => deadline.due > period.last) {
-      place = course.definition(deadline.name).place
-      found.push(
-        "{place}: {deadline.name} is due {wording.day_text(deadline.due)}, outside the term"
-      )
+// Dates that fell on a closed day by chance.
+fn closed_days(marks: [read Mark], term: Term) -> List<Remark> {
+  var found = List<Remark>()
+  for mark in marks {
+    timing = term.timing_of(mark)
+    if timing.if_closed is none
+        and term.lookup(timing.phrase) is some(date)
+        and date.is_one_day()
+        and is_closed_by_chance(term, timing.phrase.start, date.first) {
+      message = "{wording.span_text(date)} is a closed day"
+      found.push(Remark { place: mark.place, message })
     }
   }
 
@@ -65,16 +58,31 @@ fn counted_in(term: Term, route: Route) -> Span {
   term.lookup(Phrase { start: rest, end: rest }) else panic("a route with a date has one all along")
 }
 
+// The calendar's other named dates, such as finals, count as part of the term here.
+fn deadlines_outside_term(course: Course, term: Term) -> List<Remark> {
+  var found = List<Remark>()
+  for deadline in term.deadlines(course) {
+    if term.periods.all((_, period) => deadline.due < period.first)
+        or term.periods.all((_, period) => deadline.due > period.last) {
+      message = "{deadline.name} is due {wording.day_text(deadline.due)}, outside the term"
+      found.push(Remark { place: course.definition(deadline.name).place, message })
+    }
+  }
+
+  found
+}
+
 // Dates that are further than this from the term may have the wrong year.
 const near_days = 60
 
 // So may one end of a range with more days than this.
 const year_days = 366
 
-fn wrong_years(term: Term) -> List<Text> {
-  term.dated_lines.filter_map(
-    line => some("{line.place}: {try doubt_of_year(line, term.calendar.term)}")
-  )
+fn wrong_years(term: Term) -> List<Remark> {
+  term.dated_lines.filter_map(line => some(Remark {
+    place: line.place,
+    message: try doubt_of_year(line, term.calendar.term),
+  }))
 }
 
 fn doubt_of_year(line: DatedLine, term: Span) -> Str? {
@@ -87,10 +95,10 @@ fn doubt_of_year(line: DatedLine, term: Span) -> Str? {
   }
 }
 
-fn idle_cancellations(term: Term) -> List<Text> {
+fn idle_cancellations(term: Term) -> List<Remark> {
   term.dated_lines
     .filter(line => line.kind is :no_class and not has_usual_class_day(term.calendar, line.span))
-    .map(line => "{line.place}: this cancels no class")
+    .map(line => Remark { place: line.place, message: "this cancels no class" })
 }
 
 // A day that's closed as well still counts.
@@ -101,24 +109,22 @@ fn has_usual_class_day(calendar: Calendar, span: Span) -> Bool {
 }
 
 // A week is seven days, even if the term starts or ends partway through it.
-fn weekdays_outside_term(course: Course, term: Term) -> List<Text> {
+fn weekdays_outside_term(marks: [read Mark], term: Term) -> List<Remark> {
   var found = List<Remark>()
-  for each in course.handouts {
-    for mark in each.marks_in_use(term.placement.dropped) {
-      if not mark.timing.is_deadline
-          and mark.timing.phrase.is_weekday_of_term_week()
-          and mark.timing.outcome(term.calendar, term.dates) is some(:dated(date))
-          and not term.calendar.term.has(date.first) {
-        message = "{wording.span_text(date)} is outside the term"
-        found.push(Remark { place: mark.place, message })
-      }
+  for mark in marks {
+    if not mark.timing.is_deadline
+        and mark.timing.phrase.is_weekday_of_term_week()
+        and mark.timing.outcome(term.calendar, term.dates) is some(:dated(date))
+        and not term.calendar.term.has(date.first) {
+      message = "{wording.span_text(date)} is outside the term"
+      found.push(Remark { place: mark.place, message })
     }
   }
 
-  remark.by_place(found).map(each => "{each}")
+  remark.by_place(found)
 }
 
-fn due_before_assigned(course: Course, term: Term) -> List<Text> {
+fn due_before_assigned(course: Course, term: Term) -> List<Remark> {
   var found = List<Remark>()
   for name, mark in course.definitions {
     assigned = mark.assigned else continue
@@ -129,5 +135,5 @@ fn due_before_assigned(course: Course, term: Term) -> List<Text> {
     }
   }
 
-  remark.by_place(found).map(each => "{each}")
+  remark.by_place(found)
 }

@@ -1,7 +1,12 @@
 import ./draw
-import ./handout
 import ./helpers { course_of, spring_text, term_of }
 import ./model_report
+
+// The lines of the first two kinds.
+fn closed_or_outside(course: Course, term: Term) -> List<Text> {
+  marks = course.marks_in_use(term.placement.dropped)
+  (closed_days(marks, term) + deadlines_outside_term(course, term)).map(each => "{each}")
+}
 
 test "what's worth a look in 200 generated courses is the model's, and of every kind" {
   var all = List<Text>()
@@ -10,7 +15,7 @@ test "what's worth a look in 200 generated courses is the model's, and of every 
     course = course_of(now.handouts())
     term = term_of(course, now.semester.text())
     slips = model_report.calendar_slips(now.semester, "cal") + model_report.mark_slips(now, "2")
-    expect lines(course, term) == odd_dates(course, term) + slips
+    expect lines(course, term) == closed_or_outside(course, term) + slips
     all += slips
   }
 
@@ -44,7 +49,7 @@ test "a wrong year on any kind of line is pointed out as the model does" {
 test "however a day of a range is named, it's pointed out as the model does" (seed: u64) {
   now = draw.counted_days(seed)
   course = course_of(now.handouts())
-  expect odd_dates(course, term_of(course, now.semester.text()))
+  expect closed_or_outside(course, term_of(course, now.semester.text()))
     == model_report.closed_days(now, "2")
 }
 
@@ -54,7 +59,7 @@ test "points out dates that are closed or late by chance, and not by choice" {
     `{{Saturday of week 1}} {{start of break}} {{Monday of week 2, stay if closed}}`,
     `{{deadline exam = end of finals}} {{deadline essay = a week after exam}}`,
   ])
-  expect odd_dates(course, term_of(course, spring_text)) == [
+  expect closed_or_outside(course, term_of(course, spring_text)) == [
     "1:1: Monday, January 18 is a closed day",
     "1:1: Monday, January 18 is a closed day",
     "1:1: Saturday, January 16 is a closed day",
@@ -64,7 +69,7 @@ test "points out dates that are closed or late by chance, and not by choice" {
 
 test "the days between the term and finals aren't outside it" {
   course = course_of([`{{deadline essay = day before finals, stay if closed}}`])
-  expect odd_dates(course, term_of(course, spring_text)).is_empty()
+  expect closed_or_outside(course, term_of(course, spring_text)).is_empty()
 }
 
 // This term starts and ends on a Wednesday, and the days just outside it are closed.
