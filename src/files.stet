@@ -104,7 +104,13 @@ pub fn write_folder(path: Path, files: [File]) -> List<Text> {
 
   out = io.Folder.open_or_create(path)
   _lock = out.lock()  // Two runs with different calendars mustn't each write half.
+  protect_originals(out, files)
+  save_all(out, files)
+  leftovers(out, files)
+}
 
+// Fails, and names each file at risk, if saving these would replace one that may be an original.
+fn protect_originals(out: io.Folder, files: [File]) {
   var at_risk = List<Text>()
   for at, file in files {
     invariant if at_risk.is_empty() {
@@ -115,11 +121,6 @@ pub fn write_folder(path: Path, files: [File]) -> List<Text> {
   }
 
   if not at_risk.is_empty() { fail MayBeOriginals { paths: at_risk } }
-
-  // Files are staged first, so that a full disk seldom leaves a mix of old and new dates. It can,
-  // since a batch is put in place once it has 200 files, 50 folders or 64 MiB.
-  file_changes.save_many((edit batch) => stage_all(edit batch, path, out, files))
-  file_names(out).difference(Set.of(files.map(file => file.name))).keys()
 }
 
 // Saving refuses a link or a folder, so only a plain file can be replaced.
@@ -129,8 +130,13 @@ fn would_lose_marks(out: io.Folder, file: File) -> Bool {
   there.contains(`{{`) and text_of(there) is not none
 }
 
-// `out` is the folder at `path`.
-fn stage_all(edit batch: SaveBatch, path: Path, out: io.Folder, files: [File]) {
+// Files are staged first, so that a full disk seldom leaves a mix of old and new dates. It can,
+// since a batch is put in place once it has 200 files, 50 folders or 64 MiB.
+fn save_all(out: io.Folder, files: [File]) {
+  file_changes.save_many((edit batch) => stage_all(edit batch, out, files))
+}
+
+fn stage_all(edit batch: SaveBatch, out: io.Folder, files: [File]) {
   claim if succeeds {
     every file in files { stage(file: file) returned _ }
   }
@@ -143,8 +149,11 @@ fn stage_all(edit batch: SaveBatch, path: Path, out: io.Folder, files: [File]) {
 
     // An exam may be private only because its folder is.
     for each in siblings[0].folders { out.make_folders(each.name, (each.mode & 0o777) | 0o700) }
-    folder = if parent.is_empty() { io.Folder.open_to_edit(path) } else { out.subfolder(parent) }
-    stage_siblings(edit batch, folder, siblings)
+    if parent.is_empty() {
+      stage_siblings(edit batch, out, siblings)
+    } else {
+      stage_siblings(edit batch, out.subfolder(parent), siblings)
+    }
   }
 }
 
@@ -168,6 +177,10 @@ fn stage(edit batch: SaveBatch, folder: io.Folder, file: File) {
 // Splits a/b/c into a/b and c.
 fn split_name(name: Str) -> (Str, Str) {
   if name.cut_last('/') is (parent, some(last)) { (parent, last) } else { ("", name) }
+}
+
+fn leftovers(out: io.Folder, saved: [File]) -> List<Text> {
+  file_names(out).difference(Set.of(saved.map(file => file.name))).keys()
 }
 
 fn file_names(folder: io.Folder) -> Set<Text> {
