@@ -50,13 +50,24 @@ fn fill_handout(course: Course, term: Term, handout: Handout, edit mistakes: Lis
   plan = course.plan_in(handout.name)
     else return fill_pieces(course, term, handout.pieces, edit mistakes)
 
-  // Each mark is tried once first, however many times its row is written.
-  marks = course.held_lessons().map(name => Piece.mark(course.definition(name)))
-    + handout.marks_in_use(term.placement.dropped).map(mark => Piece.mark(mark))
-  _ = fill_pieces(course, term, marks, edit mistakes)
+  // Each mark is checked once first, however many times its row is written.
+  for name in course.held_lessons() {
+    check_mark(course, term, course.definition(name), edit mistakes)
+  }
+
+  for mark in handout.marks_in_use(term.placement.dropped) {
+    check_mark(course, term, mark, edit mistakes)
+  }
+
   if not mistakes.is_empty() { return "" }
 
   fill_pieces(course, term, layout.lay_out(course, plan, term), edit mistakes)
+}
+
+fn check_mark(course: Course, term: Term, mark: Mark, edit mistakes: List<Remark>) {
+  _ = checked_date(course, term, mark) catch e {
+    mistakes.push(Remark { place: mark.place, message: e.message })
+  }
 }
 
 fn fill_pieces(course: Course, term: Term, pieces: [Piece], edit mistakes: List<Remark>) -> Text {
@@ -77,8 +88,7 @@ fn fill_pieces(course: Course, term: Term, pieces: [Piece], edit mistakes: List<
       :unreadable(mistake) => mistakes.push(mistake)
       :mark(mark) => {
         {
-          check_names(course, term, mark)
-          shown = mark_text(term, mark)
+          shown = mark_text(course, term, mark)
           text.add(shown)
           spec parts += [shown]
         } catch e {
@@ -89,6 +99,36 @@ fn fill_pieces(course: Course, term: Term, pieces: [Piece], edit mistakes: List<
   }
 
   text
+}
+
+fn mark_text(course: Course, term: Term, mark: Mark) -> Text {
+  // Whether a mark defines an event or mentions it, it shows the term's one date for that event.
+  claim if succeeds
+      and mark.event() is some(name)
+      and (mark.display else :date(:natural)) is :date(style) {
+    term.dates.get(name) is some(date) and result == wording.span_text(date, style)
+  }
+
+  claim if succeeds { shows(term, mark, result) }
+
+  date = checked_date(course, term, mark)
+  match mark.display else :date(:natural) {
+    :date(style) => wording.span_text(date, style)
+    :hidden => ""
+    :title => title_of(term, mark) else panic("a mark that lacks its title was refused")
+  }
+}
+
+// Fails with the reason if anything keeps the mark from being filled in.
+fn checked_date(course: Course, term: Term, mark: Mark) -> Span {
+  check_names(course, term, mark)
+  date = date_of_mark(term, mark)
+  if mark.assigned is some(phrase) { _ = term.date_of(Timing { phrase }) }
+  if mark.display is some(:title) and title_of(term, mark) is none {
+    fail Unresolved { message: "the calendar gives this no title" }
+  }
+
+  date
 }
 
 fn check_names(course: Course, term: Term, mark: Mark) {
@@ -103,27 +143,6 @@ fn check_names(course: Course, term: Term, mark: Mark) {
 
   if not dropped.is_empty() {
     fail Unresolved { message: "this depends on {dropped.join(" and ")}, which this term drops" }
-  }
-}
-
-fn mark_text(term: Term, mark: Mark) -> Text {
-  // Whether a mark defines an event or mentions it, it shows the term's one date for that event.
-  claim if succeeds
-      and mark.event() is some(name)
-      and (mark.display else :date(:natural)) is :date(style) {
-    term.dates.get(name) is some(date) and result == wording.span_text(date, style)
-  }
-
-  claim if succeeds { shows(term, mark, result) }
-
-  date = date_of_mark(term, mark)
-  if mark.assigned is some(phrase) { _ = term.date_of(Timing { phrase }) }
-
-  match mark.display else :date(:natural) {
-    :date(style) => wording.span_text(date, style)
-    :hidden => ""
-    :title => title_of(term, mark)
-      else fail Unresolved { message: "the calendar gives this no title" }
   }
 }
 
