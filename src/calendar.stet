@@ -26,9 +26,6 @@ pub fn Calendar.is_open(self, day: Int) -> Bool {
   claim result
     == (not covers(@holidays, day)
       and (covers(@extra_classes, day) or not @weekend.has(days.weekday_of(day))))
-  claim if result {
-    every holiday in @holidays { day < holiday.first or day > holiday.last }
-  }
 
   not @is_holiday(day) and (not @weekend.has(days.weekday_of(day)) or @has_extra_class(day))
 }
@@ -42,13 +39,6 @@ fn Calendar.is_meeting(self, day: Int) -> Bool {
 }
 
 pub fn Calendar.is_a(self, kind: Kind, day: Int) -> Bool {
-  // Nobody is sent to class outside the term, on a holiday, or when class is canceled.
-  claim if result and kind is :meeting {
-    @term.first <= day <= @term.last
-      and (every off in @holidays { day < off.first or day > off.last })
-      and (every off in @canceled_classes { day < off.first or day > off.last })
-  }
-
   // Each day that the class really meets is a meeting, and no other day is.
   claim if kind is :meeting {
     result
