@@ -126,7 +126,7 @@ pub type Outcome =
   | dated(Span)
   | no_such_day
   | backwards(Day, Day)  // a range that ends before it starts
-  | several_days(Span)   // a deadline that's a range
+  | several_days(Span)   // a range, where a deadline or a mark with a direction needs one day
   | closed(Day)          // a deadline on a closed day, with no direction to move in
 
 // Takes the dates of the two routes' anchors.
