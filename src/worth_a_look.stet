@@ -21,13 +21,14 @@ pub fn lines(course: Course, term: Term) -> List<Text> {
   found.map(each => "{each}")
 }
 
-// Dates that fell on a closed day by chance.
+// Dates that fell on a closed day by chance. A deadline that did so has already stopped the run.
 fn closed_days(marks: [read Mark], term: Term) -> List<Remark> {
   var found = List<Remark>()
   for mark in marks {
-    timing = term.timing_of(mark)
-    if timing.if_closed is none
-        and term.lookup(timing.phrase) is some(date)
+    timing = mark.timing
+    if not timing.is_deadline
+        and timing.if_closed is none
+        and timing.outcome(term.calendar, term.dates) is some(:dated(date))
         and date.is_one_day()
         and is_closed_by_chance(term, timing.phrase.start, date.first) {
       message = "{wording.span_text(date)} is a closed day"
