@@ -30,7 +30,7 @@
   as a phrase like "week 3" or as one of the plan's marks. It's defined once, in a handout or in the
   calendar.
 - A definition that begins with "deadline" joined to anything but a letter, as in `deadline: essay`,
-  is a mistake. Later in a name, as in `essay deadline`, the word doesn't make a deadline.
+  is a mistake.
 - A mark can't hold a brace. Of three opening braces in a row, the first is prose. Four are a mistake.
 - Only the mark that defines an event can give it a direction. A deadline, or any mark with a
   direction, is a single day.
@@ -39,7 +39,6 @@
 
 ### Phrases
 - "A" is the number 1, so `week A` is week 1.
-- Each end of a range is read alone: "first meeting to last meeting of week 3" starts in week 1.
 - "After" and "before" a range leave all of it out: "Wednesday after the break" is never in the break.
 - "On or after" a range counts from its first day, and "on or before" back from its last, so both
   can land inside it. Neither can count weeks.
@@ -58,7 +57,6 @@
   no `due` line for it.
 
 ### The plan
-- Only the colon makes `lesson:` a row mark, so `{{lesson 1 = meeting 1}}` is a plain event.
 - A held lesson can't be optional. `{{this day}}` takes a style that shows a date, so not `title` or
   `hidden`, and the other `this` marks take no clause. None of them can be part of a phrase.
 - `{{this due}}` keeps a name's capitals and its "the", with one space between its words.
@@ -111,11 +109,6 @@
 ### Files
 - A file with a zero byte isn't UTF-8 text. Handouts that have to be saved as UTF-8 are named at line
   1, and before any other mistake is looked for, since they may define the events that others use.
-- Hidden files and names that end in `~` are passed over. A link among the handouts stops the run.
-- `--out` can't hold an input or be inside one. Files there with a handout's name are replaced, and
-  others are listed and kept. A new file, or a new folder inside `--out`, gets its original's
-  permissions, and its owner may write it. `--out` itself is made like any folder.
+- Files in `--out` with a handout's name are replaced, and others are listed and kept.
 - A file in `--out` that can't be read stops the run before anything is written, if its copy holds no
   `{{`, since it may have marks.
-- Each file is replaced whole, but a run that's killed or fails while writing may leave some old and
-  some new. Running it again mends that.
