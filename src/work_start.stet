@@ -6,7 +6,7 @@ import ./term { Deadline, Term }
 import ./term_pair { Shift, TermPair }
 import ./timing { Timing, is_settled }
 
-// The day in each term, and the name of what the new term's is the date of, if it has one.
+// The day in each term. `name` is what the report calls the new term's start, if that has a name.
 pub data WorkStart { previous: Day, new: Day, name: Text? }
 
 // One way is chosen for both terms, so that they measure from the same kind of thing. Returns none
