@@ -90,6 +90,7 @@ fn run(options: Options) -> Report {
   course = Course.new(handouts_in(originals))
   term = read_term(course, options.calendar.path())
   filled = fill.fill_handouts(course, term)
+  prove course.plan is not some(found) or term.fits(found)
 
   rule = PileRule { size: options.pile_up, days: options.pile_up_days }
   var report = Report {}
@@ -113,6 +114,7 @@ fn run(options: Options) -> Report {
 
   if options.out is some(out) {
     dated = dated_copies(originals, filled)
+    prove are_dated_copies(course, term, originals, dated)
     leftovers = files.write_folder(out.path(), dated)
     report.add_sentence("Wrote {dated.size.with_noun("file", "files")} to {out.text()}")
     report.add_if_any("Also there, perhaps with old dates", leftovers)
