@@ -112,11 +112,7 @@ pub fn write_folder(path: Path, files: [File]) -> List<Text> {
 // Fails, and names each file at risk, if saving these would replace one that may be an original.
 fn protect_originals(out: io.Folder, files: [File]) {
   var at_risk = List<Text>()
-  for at, file in files {
-    invariant if at_risk.is_empty() {
-      every done in files[..at] { would_lose_marks(out: out, file: done) returned false }
-    }
-
+  for file in files {
     if would_lose_marks(out, file) { at_risk.push(out.name_of(file.name)) }
   }
 

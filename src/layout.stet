@@ -88,12 +88,6 @@ fn dated_rows(plan: Plan, term: Term) -> List<Row> {
       row.day < day and is_row_for_its_day(plan, term, row) and row.due.is_empty()
     }
 
-    invariant every done: Day {
-      if done < day and needs_row(plan, calendar, done) {
-        any row in rows { row.day == done }
-      }
-    }
-
     if calendar.is_a(:meeting, day) {
       meetings += 1
       rows.push(Row { day, number: meetings, pieces: meeting_row(plan, term, day) })

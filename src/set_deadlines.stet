@@ -112,6 +112,7 @@ pub proof fn are_settled(course: Course, source: CalendarFile, set_days: SetDays
       is_settled(source.calendar, day, mark.timing.if_closed, dates.get(name))
     }
   } by {
+    // The phrase of a set deadline always lands on its day, so only the move is left.
     timing.set_deadline_is_settled(
       course.definition(name).timing,
       day,
